@@ -1,0 +1,53 @@
+// Counted framing, as in RFC 6587: each message follows its size in bytes and a space.
+
+const digits = ascii_set("0123456789")
+const line_ends = ascii_set("\r\n")
+
+// What some bytes begin with.
+pub type Front =
+  | whole(message: [u8], rest: [u8])
+  | cut_short(arrived: [u8])  // The bytes end inside the frame, after this much of its message.
+  | no_count
+
+pub fn frame(message: [u8]) -> List<u8> {
+  claim result == decimal(message.size) + [' '] + message
+
+  var framed = List<u8>()
+  framed.extend_number(message.size, 10)
+  framed.push(' ')
+  framed.extend(message)
+  framed
+}
+
+// Reads the frame that `bytes` begin with.
+pub fn read_frame(bytes: [u8]) -> Front {
+  claim if result is :whole(message, rest) { message.size > 0 and rest.size < bytes.size }
+
+  count_end = bytes.skip(0, digits)
+  if count_end == 0 or bytes[0] == '0' { return :no_count }
+  size = bytes[..count_end].parse_digits(10) else return :no_count
+  proof valued_on(bytes[..count_end], 10, 1)
+  if count_end == bytes.size { return :cut_short(bytes[count_end..]) }
+  if bytes[count_end] != ' ' { return :no_count }
+
+  after = bytes[count_end + 1..]
+  if after.size < size { :cut_short(after) } else { :whole(after[..size], after[size..]) }
+}
+
+// Some senders put a line ending after each frame, and leave it out of the count. Returns the size
+// of the line endings that `bytes` begin with.
+pub fn gap_size(bytes: [u8]) -> Size {
+  claim result <= bytes.size
+
+  bytes.skip(0, line_ends)
+}
+
+// A counted message is read whole, whatever it holds and whatever follows it.
+pub proof fn is_read_whole(bytes: [u8], message: [u8], rest: [u8]) {
+  require message.size > 0, bytes == decimal(message.size) + [' '] + message + rest
+
+  claim read_frame(bytes) is :whole(found, after) and found == message and after == rest
+
+  number_reads_back(message.size, 0)
+  number_reads_back_at(bytes, 0, message.size)
+}

@@ -1,0 +1,3 @@
+import ./counted
+
+fn main() {}

@@ -1,0 +1,154 @@
+// Syslog headers: those of RFC 5424, and the looser BSD ones of RFC 3164.
+import time
+
+const digits = ascii_set("0123456789")
+const visible = ascii_set_where(c => c is '!'..='~')
+const tag_bytes = ascii_set_where(c => c is '!'..='~' and c is not '[' | ']' | ':')
+const months = ["Jan", "Feb", "Mar", "Apr", "May", "Jun", "Jul", "Aug", "Sep", "Oct", "Nov", "Dec"]
+const bsd_timestamp_size = "Jan  6 07:14:29".size
+
+pub type Priority = Int where 0 <= it <= 191
+
+// A field that the sender left out is empty.
+pub data Header {
+  priority: Priority,
+  timestamp: [u8] = [],
+  host: [u8] = [],
+  app: [u8] = [],
+  process: [u8] = [],
+  message_id: [u8] = [],
+  structured_data: [u8] = [],
+  text: [u8],  // the rest of the message
+}
+
+// Returns none unless the message begins with a priority, such as <13>. Whatever follows that and
+// isn't recognized is the message's text.
+pub fn parse(message: [u8]) -> Header? {
+  (priority, rest) = try read_priority(message)
+  parse_rfc5424(priority, rest) else parse_bsd(priority, rest)
+}
+
+pub fn is_present(message: [u8]) -> Bool { read_priority(message) is not none }
+
+// Returns the priority, and what follows it.
+pub fn read_priority(message: [u8]) -> (Priority, [u8])? {
+  inside = try message.strip_prefix("<")
+  end = inside.skip(0, digits)
+  if end > 3 { return none }
+  priority = try Priority.of(try inside[..end].parse_digits(10))
+  (priority, try inside[end..].strip_prefix(">"))
+}
+
+// A BSD timestamp has no year, so it's placed in a leap year. It's only good for comparing.
+pub fn moment(timestamp: [u8]) -> Moment? {
+  if not is_bsd_timestamp(timestamp) { return time.parse(timestamp) }
+  month = 1 + (try months.find_where(name => timestamp.starts_with(name)))
+  day = try timestamp[4..6].trim().parse_digits(10)
+  time.parse(concat(["2000-{month.zero_pad(2)}-{day.zero_pad(2)}T", timestamp[7..], "Z"]))
+}
+
+// 1 TIMESTAMP HOST APP PROCESS MESSAGE-ID STRUCTURED-DATA TEXT
+fn parse_rfc5424(priority: Priority, after_priority: [u8]) -> Header? {
+  (timestamp, after_timestamp) = try read_field(try after_priority.strip_prefix("1 "))
+  if not timestamp.is_empty() and time.parse(timestamp) is none { return none }
+  (host, after_host) = try read_field(after_timestamp)
+  (app, after_app) = try read_field(after_host)
+  (process, after_process) = try read_field(after_app)
+  (message_id, rest) = try read_field(after_process)
+  end = try structured_data_size(rest)
+  if rest.get(end) is some(next) and next is not ' ' | '\n' { return none }
+
+  structured_data = without_nil(rest[..end])
+  text = rest[end..].strip_prefix(" ") else rest[end..]
+  Header { priority, timestamp, host, app, process, message_id, structured_data, text }
+}
+
+// Returns a word, and what follows the space after it.
+fn read_field(bytes: [u8]) -> ([u8], [u8])? {
+  end = bytes.skip(0, visible)
+  if end == 0 { return none }
+  (without_nil(bytes[..end]), try bytes[end..].strip_prefix(" "))
+}
+
+fn without_nil(field: [u8]) -> [u8] {
+  if field == "-".bytes { field[..0] } else { field }
+}
+
+// Structured data is a dash, or elements such as [id key="value"], where a backslash in a value
+// escapes the next byte.
+fn structured_data_size(bytes: [u8]) -> Size? {
+  if bytes.starts_with("-") { return 1 }
+  if not bytes.starts_with("[") { return none }
+
+  var is_quoted = false, is_escaped = false
+  for at, byte in bytes {
+    if is_escaped {
+      is_escaped = false
+    } else if byte == '"' {
+      is_quoted = not is_quoted
+    } else if is_quoted {
+      is_escaped = byte == '\\'
+    } else if byte == ']' and bytes.get(at + 1) != '[' {
+      return at + 1
+    }
+  }
+
+  none
+}
+
+// TIMESTAMP HOST APP[PROCESS]: TEXT, where any part may be missing. A host needs a timestamp before
+// it, or it couldn't be told from the text's first word.
+fn parse_bsd(priority: Priority, after_priority: [u8]) -> Header {
+  var header = Header { priority, text: after_priority }
+  if read_bsd_timestamp(header.text) is some((timestamp, after_timestamp)) {
+    header = Header { ..header, timestamp, text: after_timestamp }
+    if read_tag(after_timestamp) is none and read_field(after_timestamp) is some((host, text)) {
+      header = Header { ..header, host, text }
+    }
+  }
+
+  (app, process, text) = read_tag(header.text) else return header
+  Header { ..header, app, process, text }
+}
+
+// Many senders put an RFC 3339 timestamp in a BSD header, so this accepts both.
+fn read_bsd_timestamp(bytes: [u8]) -> ([u8], [u8])? {
+  is_bsd = is_bsd_timestamp(bytes.first_items(bsd_timestamp_size))
+  end = if is_bsd { bsd_timestamp_size } else { bytes.skip(0, visible) }
+  if not is_bsd and time.parse(bytes[..end]) is none { return none }
+  (bytes[..end], try bytes[end..].strip_prefix(" "))
+}
+
+fn is_bsd_timestamp(bytes: [u8]) -> Bool {
+  if bytes.size != bsd_timestamp_size { return false }
+  for at, expected in " _9 99:99:99".bytes {
+    byte = bytes[3 + at]
+    fits = match expected {
+      '9' => byte.is_digit()
+      '_' => byte.is_digit() or byte == ' '
+      else => byte == expected
+    }
+
+    if not fits { return false }
+  }
+
+  months.any(name => bytes.starts_with(name))
+}
+
+// Reads `app: ` or `app[process]: `, and returns those two and the text after them.
+fn read_tag(bytes: [u8]) -> ([u8], [u8], [u8])? {
+  app = bytes[..bytes.skip(0, tag_bytes)]
+  if app.is_empty() { return none }
+
+  var rest = bytes[app.size..], process = rest[..0]
+  if rest.strip_prefix("[") is some(inside) {
+    process = inside[..inside.skip(0, tag_bytes)]
+    rest = try inside[process.size..].strip_prefix("]")
+  }
+
+  after_colon = try rest.strip_prefix(":")
+
+  // A colon in the middle of a word may belong to a host, such as fe80::1.
+  if process.is_empty() and after_colon.first() is some(next) and visible.has(next) { return none }
+  (app, process, after_colon.strip_prefix(" ") else after_colon)
+}

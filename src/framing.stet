@@ -1,0 +1,3 @@
+// How a stream separates its messages.
+
+pub type Framing = counted | newline

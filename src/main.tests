@@ -1,0 +1,70 @@
+// These tests run the real main on a simulated machine.
+import server/scenarios { CommandResult, check_all_or_nothing, read_file, run_command, write_file }
+
+fn with_tool(scene: fn()) {
+  files = [("lines", "<13>a\r\n<13>b"), ("counts", "11 <13>c\n<13>d5 <13>e")]
+  scenarios.run(main, autostart: false, files: files.map(x => (x.0, x.1.bytes)), scene)
+}
+
+fn printed(stdout: Str) -> CommandResult { CommandResult { stdout } }
+
+fn refused(message: Str) -> CommandResult {
+  CommandResult { exit_code: 2, stderr: "logframe: {message}\n" }
+}
+
+test "either framing becomes a counted stream" with scenarios {
+  with_tool(() => {
+    expect run_command("normalize --framing newline lines") == printed("5 <13>a5 <13>b")
+    expect run_command("normalize --framing counted counts") == printed("11 <13>c\n<13>d5 <13>e")
+    expect run_command("normalize --framing counted", input: "5 <13>a\r\n6 <13>b\n\n")
+      == printed("5 <13>a6 <13>b\n")
+    expect run_command("normalize --framing counted", input: "") == printed("")
+  })
+}
+
+test "damage is reported, and other streams are still read" with scenarios {
+  with_tool(() => {
+    expect run_command("normalize --framing counted - counts", input: "5 <13>a9 <13>b")
+      == CommandResult {
+        exit_code: 1,
+        stdout: "5 <13>a11 <13>c\n<13>d5 <13>e",
+        stderr: "logframe: -: the stream ends inside the message at byte 7, so that one was left out\n",
+      }
+
+    expect run_command("normalize --framing counted", input: "5 <13>abc") == CommandResult {
+      exit_code: 1,
+      stdout: "5 <13>a",
+      stderr: "logframe: -: expected a count at byte 7, so the rest of the stream was left out\n",
+    }
+  })
+}
+
+test "frames that cross the reader's chunks are read whole" with scenarios {
+  input = List.filled_by(40, n => counted.frame("<13>" + "x\n".repeat(n * n * 3))).flatten()
+  with_tool(() => {
+    write_file("long", input)
+    expect run_command("normalize --framing counted long").stdout.bytes == input
+    expect run_command("normalize --framing counted", input: input).stdout.bytes == input
+  })
+}
+
+test "the output can be a file, but not an input" with scenarios {
+  with_tool(() => {
+    expect run_command("normalize --framing newline lines -o out") == printed("")
+    expect read_file("out") == "5 <13>a5 <13>b"
+    expect run_command("normalize --framing newline lines -o ./lines")
+      == refused("lines is both an input and the output")
+    expect run_command("normalize --framing newline - -")
+      == refused("standard input can only be read once")
+    expect run_command("normalize --framing newline lines gone -o out")
+      == refused("gone: no such file or folder")
+    expect read_file("out") == "5 <13>a5 <13>b"
+  })
+}
+
+test "whatever fails, the output file is the old one or the new one" with scenarios {
+  with_tool(() => {
+    write_file("out", "old")
+    check_all_or_nothing("normalize --framing newline lines -o out")
+  })
+}

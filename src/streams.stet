@@ -1,0 +1,55 @@
+// Separates an input into its messages, without holding all of it in memory.
+import io
+import ./counted
+import ./framing { Framing }
+
+// Why the rest of a counted stream can't be read. Each case holds its frame's offset in bytes.
+pub type Damage = cut_short(Int) | no_count(Int)
+
+pub fn Damage.text(self) -> Text {
+  match self {
+    :cut_short(at) => "the stream ends inside the message at byte {at}, so that one was left out"
+    :no_count(at) => "expected a count at byte {at}, so the rest of the stream was left out"
+  }
+}
+
+// Passes each message or line to `handle`, until the stream ends or is damaged.
+pub fn each_message<E>(
+  edit reader: io.Reader,
+  framing: Framing,
+  handle: fn([u8]) fails E,
+) -> Damage? {
+  match framing {
+    :counted => each_frame(edit reader, handle)
+    :newline => {
+      while reader.read_until('\n') is some(line) { handle(line.strip_suffix("\r") else line) }
+      none
+    }
+  }
+}
+
+fn each_frame<E>(edit reader: io.Reader, handle: fn([u8]) fails E) -> Damage? {
+  while reader.fill(1) > 0 {
+    gap = counted.gap_size(reader.buffered())
+    if gap > 0 {
+      reader.skip(gap)
+      continue
+    }
+
+    available = reader.buffered().size
+    match counted.read_frame(reader.buffered()) {
+      :whole(message, rest) => {
+        handle(message)
+        frame_size = available - rest.size
+        reader.skip(frame_size)
+      }
+      :cut_short(_) => {
+        // The buffer grows with what has arrived, since the count may be wildly wrong.
+        if reader.fill(2 * available) == available { return :cut_short(reader.position()) }
+      }
+      :no_count => return :no_count(reader.position())
+    }
+  }
+
+  none
+}

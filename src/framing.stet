@@ -1,3 +1,112 @@
-// How a stream separates its messages.
+// Works out how a stream separates its messages.
+import ./counted
+import ./header
 
 pub type Framing = counted | newline
+
+// How many of a stream's first bytes are examined.
+pub const opening_size = 64 * 1024
+
+// What a stream's opening looks like under each framing.
+pub data Evidence {
+  // As counted frames:
+  frames: Size = 0,           // the number of whole ones
+  counts_hold: Bool = false,  // It begins with a count, and each one leads to the next or the end.
+  first_has_header: Bool = false,
+  later_has_header: Bool = false,  // A count led exactly to another count and a header.
+
+  // As lines:
+  lines: Size = 0,
+  has_newline: Bool = false,
+  line_has_header: Bool = false,
+}
+
+// `is_all` says that the stream ends where `opening` does.
+pub fn examine(opening: [u8], is_all: Bool) -> Evidence {
+  var evidence = Evidence { has_newline: opening.has('\n') }
+  for line in opening.split_inclusive('\n') {
+    evidence.lines += 1
+    if header.is_present(line) { evidence.line_has_header = true }
+  }
+
+  var rest = opening[counted.gap_size(opening)..]
+  while not rest.is_empty() {
+    match counted.read_frame(rest) {
+      :whole(message, after) => {
+        // This looks past the message's end, since a wrong count may be too small for the header.
+        evidence.note_header(rest.last_items(message.size + after.size))
+        evidence.frames += 1
+        rest = after[counted.gap_size(after)..]
+      }
+      :cut_short(arrived) => {
+        evidence.note_header(arrived)
+        return Evidence { ..evidence, counts_hold: not is_all }
+      }
+      :no_count => return evidence
+    }
+  }
+
+  Evidence { ..evidence, counts_hold: evidence.frames > 0 }
+}
+
+fn Evidence.note_header(edit self, message: [u8]) {
+  if not header.is_present(message) { return }
+  if @frames == 0 { @first_has_header = true } else { @later_has_header = true }
+}
+
+// Returns none if both framings fit, so that the user has to choose.
+pub fn Evidence.verdict(self) -> Framing? {
+  // A stream whose counts add up, or that begins with a count and a header, is never split at its
+  // newlines unasked.
+  claim if @counts_hold or @first_has_header { result != :newline }
+
+  match (@fits_counted(), @fits_newline()) {
+    (false, _) => :newline
+    (true, false) => :counted
+    (true, true) => none
+  }
+}
+
+// A counted stream may be damaged, but a line that only begins with a number isn't one.
+fn Evidence.fits_counted(self) -> Bool {
+  @counts_hold or @first_has_header or @later_has_header or @frames >= 2
+}
+
+// Any bytes can be cut into lines, so this asks whether the counts could be a coincidence.
+fn Evidence.fits_newline(self) -> Bool {
+  if not @has_newline or @later_has_header { return false }
+  @line_has_header or not (@counts_hold and @first_has_header)
+}
+
+// Says how each framing reads the opening, for someone who has to choose.
+pub fn Evidence.readings(self) -> Text {
+  ending = if @counts_hold { "" } else { ", and then a count that doesn't fit" }
+  "{@frames.with_noun("counted message", "counted messages")}{ending}, or "
+    + "{@lines.with_noun("line", "lines")}"
+}
+
+// The user's choice, written as KIND for every stream, or as FILE=KIND for one.
+pub data Choice { file: Text?, framing: Framing }
+
+pub Choice is Shown {
+  fn text(self) -> Text {
+    if @file is some(name) { "{name}={@framing.name}" } else { @framing.name }
+  }
+}
+
+pub Choice is FromText {
+  misfit = "must be counted, newline, FILE=counted or FILE=newline"
+
+  fn read(text: Str) -> Choice? {
+    match text.cut_last('=') {
+      (file, some(kind)) => Choice { file, framing: try Framing.from_name(kind) }
+      (kind, none) => Choice { file: none, framing: try Framing.from_name(kind) }
+    }
+  }
+}
+
+// A choice that names the stream beats one for every stream, and a later one beats an earlier.
+pub fn chosen(choices: [Choice], name: Str) -> Framing? {
+  named = choices.last_where(choice => choice.file is some(file) and file == name)
+  (named else choices.last_where(choice => choice.file is none))?.framing
+}

@@ -3,11 +3,12 @@ import cli
 import io
 import system
 import ./counted
-import ./framing { Framing }
+import ./framing { Choice, Framing }
 import ./streams
 
 const exit_damaged = u8(1)
 const exit_failed = u8(2)
+const exit_undecided = u8(3)
 
 // Rewrites syslog streams as one counted stream, for a receiver with a strict size limit.
 type Command =
@@ -16,17 +17,20 @@ type Command =
 data Normalize {
   files: List<cli.FileOrDash>,  // the streams, or else standard input
   out: cli.FileOrDash?,         // where to write, in place of standard output
-  framing: Framing,
+  framing: List<Choice>,        // counted or newline, for one stream or for all
 }
 
 Command is cli.Cli
 
 Normalize is cli.Cli {
-  files as "FILE", out as "-o --out FILE", framing as "--framing"
+  files as "FILE", out as "-o --out FILE", framing as "--framing [FILE=]KIND"
 }
 
 // A command line that can't be obeyed.
 type Misuse { message: Text }
+
+// A stream fits both framings, and the user has been asked to choose.
+type Undecided {}
 
 // A stream that was named on the command line. Standard input has no path.
 type Input { name: Text, path: Path? }
@@ -54,18 +58,52 @@ fn output_path(out: cli.FileOrDash?, inputs: [Input]) -> Path? {
 
 fn warn(message: Str) { Log.line("logframe: {system.unquoted_line(message)}") }
 
+// An input whose framing is settled, and none of which has been consumed.
+type Stream { name: Text, reader: io.Reader, framing: Framing }
+
+// Settles every input's framing first, so that nothing is written while a choice is open.
+fn open_streams(inputs: [Input], choices: [Choice]) -> List<Stream> {
+  for choice in choices {
+    if choice.file is some(file) and not inputs.any(input => input.name == file) {
+      fail Misuse { message: "--framing names {file}, which isn't one of the inputs" }
+    }
+  }
+
+  var opened = List<Stream>()
+  for input in inputs {
+    var reader = io.reader_or_stdin(input.path)
+    settled = framing.chosen(choices, input.name) else detect_or_ask(input.name, edit reader)
+    if settled is some(kind) {
+      opened.push(Stream { name: input.name, reader, framing: kind })
+    }
+  }
+
+  if opened.size < inputs.size { fail Undecided {} }
+  opened
+}
+
+fn detect_or_ask(name: Str, edit reader: io.Reader) -> Framing? {
+  is_all = reader.fill(framing.opening_size + 1) <= framing.opening_size
+  evidence = framing.examine(reader.buffered().first_items(framing.opening_size), is_all)
+  if evidence.verdict() is some(detected) { return detected }
+
+  warn("{name} fits both framings: its opening is {evidence.readings()}")
+  warn("choose with --framing {name}=counted or --framing {name}=newline")
+  none
+}
+
 fn normalize(options: Normalize) -> u8 {
   inputs = inputs_of(options.files)
-  var exit_code = u8(0)
-  io.save_or_print(output_path(options.out, inputs), add => {
-    for input in inputs {
-      var reader = io.reader_or_stdin(input.path)
-      damage = streams.each_message(edit reader, options.framing, message => {
+  out = output_path(options.out, inputs)
+  var opened = open_streams(inputs, options.framing), exit_code = u8(0)
+  io.save_or_print(out, add => {
+    for edit stream in opened {
+      damage = streams.each_message(edit stream.reader, stream.framing, message => {
         if not message.is_empty() { add(counted.frame(message)) }
       })
 
       if damage is some(found) {
-        warn("{input.name}: {found.text()}")
+        warn("{stream.name}: {found.text()}")
         exit_code = exit_damaged
       }
     }
@@ -85,6 +123,7 @@ fn main() -> u8 {
   run(command) catch e {
     match e {
       Misuse(misuse) => warn(misuse.message)
+      Undecided(_) => return exit_undecided
       io.Error(error) => warn(error.unquoted())
     }
 

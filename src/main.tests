@@ -68,3 +68,30 @@ test "whatever fails, the output file is the old one or the new one" with scenar
     check_all_or_nothing("normalize --framing newline lines -o out")
   })
 }
+
+test "each stream's framing is worked out by itself" with scenarios {
+  with_tool(() => {
+    expect run_command("normalize lines counts") == printed("5 <13>a5 <13>b11 <13>c\n<13>d5 <13>e")
+    expect run_command("normalize", input: "") == printed("")
+  })
+}
+
+test "a stream that fits both framings needs a choice before anything is written" with scenarios {
+  with_tool(() => {
+    write_file("both", "12 <13>f\n<13>g\n")
+    question = CommandResult {
+      exit_code: 3,
+      stderr: "logframe: both fits both framings: its opening is 1 counted message, or 2 lines\n"
+        + "logframe: choose with --framing both=counted or --framing both=newline\n",
+    }
+
+    expect run_command("normalize lines both") == question
+    expect run_command("normalize lines both -o out") == question
+    expect read_file("out") is none
+    expect run_command("normalize lines both --framing both=counted")
+      == printed("5 <13>a5 <13>b12 <13>f\n<13>g\n")
+    expect run_command("normalize both --framing both=newline") == printed("8 12 <13>f5 <13>g")
+    expect run_command("normalize both --framing other=newline")
+      == refused("--framing names other, which isn't one of the inputs")
+  })
+}

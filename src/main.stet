@@ -99,7 +99,7 @@ fn normalize(options: Normalize) -> u8 {
   io.save_or_print(out, add => {
     for edit stream in opened {
       damage = streams.each_message(edit stream.reader, stream.framing, message => {
-        if not message.is_empty() { add(counted.frame(message)) }
+        add(counted.frame(message))
       })
 
       if damage is some(found) {

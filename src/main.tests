@@ -95,3 +95,11 @@ test "a stream that fits both framings needs a choice before anything is written
       == refused("--framing names other, which isn't one of the inputs")
   })
 }
+
+test "continuation lines are attached, but never to another stream's message" with scenarios {
+  with_tool(() => {
+    expect run_command("normalize lines -", input: "\tat x\n<11>y\r\n\tat z\r\n")
+      == printed("5 <13>a5 <13>b5 \tat x11 <11>y\n\tat z")
+    expect run_command("normalize", input: "5 <11>y5 \tat z") == printed("11 <11>y\n\tat z")
+  })
+}

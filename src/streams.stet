@@ -2,6 +2,7 @@
 import io
 import ./counted
 import ./framing { Framing }
+import ./gather { Gatherer }
 
 // Why the rest of a counted stream can't be read. Each case holds its frame's offset in bytes.
 pub type Damage = cut_short(Int) | no_count(Int)
@@ -13,19 +14,28 @@ pub fn Damage.text(self) -> Text {
   }
 }
 
-// Passes each message or line to `handle`, until the stream ends or is damaged.
+// Passes each message to `handle`, with its continuation lines attached, until the stream ends or
+// is damaged.
 pub fn each_message<E>(
   edit reader: io.Reader,
   framing: Framing,
   handle: fn([u8]) fails E,
 ) -> Damage? {
-  match framing {
-    :counted => each_frame(edit reader, handle)
+  var gatherer = Gatherer()
+  damage = match framing {
+    :counted => each_frame(edit reader, message => gatherer.add(message, handle))
     :newline => {
-      while reader.read_until('\n') is some(line) { handle(line.strip_suffix("\r") else line) }
+      each_line(edit reader, line => gatherer.add(line, handle))
       none
     }
   }
+
+  gatherer.finish(handle)
+  damage
+}
+
+fn each_line<E>(edit reader: io.Reader, handle: fn([u8]) fails E) {
+  while reader.read_until('\n') is some(line) { handle(line.strip_suffix("\r") else line) }
 }
 
 fn each_frame<E>(edit reader: io.Reader, handle: fn([u8]) fails E) -> Damage? {

@@ -1,16 +1,39 @@
 // Attaches continuation lines to the messages that own them, within one stream.
-import ./header
+import ./header { Header }
 
-// Holds a stream's latest message until no more lines can be attached to it.
-pub type Gatherer { waiting: Deque<Owner> = Deque() }
+// How many messages are held back in case more of their lines arrive. This bounds the memory used.
+const max_waiting = 1000
+
+// The longest pause between two lines of one message, if both have timestamps.
+const max_pause = 2s
+
+// Messages are numbered from 0 in the order that they began, and leave in that order.
+pub type Gatherer {
+  waiting: Deque<Owner> = Deque(),
+  emitted: Int = 0,                    // the number of the first waiting message
+  current: Int? = none,                // the message that got the previous line
+  latest: Map<List<u8>, Int> = Map(),  // each sender's latest waiting message
+}
 
 pub fn Gatherer.new() -> Gatherer { Gatherer {} }
 
 type Owner {
   message: List<u8>,
-  has_header: Bool,
+  has_header: Bool = false,
+  sender: List<u8>? = none,
+  timestamp: List<u8> = [],  // from the latest line that had a header
   // A counted sender may end each line with a newline, and then no other is needed after it.
   ends_its_line: Bool,
+  // A Python traceback ends with one line that isn't indented.
+  is_in_traceback: Bool,
+}
+
+fn Owner.new(line: [u8]) -> Owner {
+  Owner {
+    message: line,
+    ends_its_line: line.ends_with("\n"),
+    is_in_traceback: begins_traceback(line),
+  }
 }
 
 fn Owner.attach(edit self, line: [u8]) {
@@ -20,30 +43,86 @@ fn Owner.attach(edit self, line: [u8]) {
   if not @ends_its_line { @message.push('\n') }
   @message.extend(line)
   @ends_its_line = line.ends_with("\n")
+  @is_in_traceback = begins_traceback(line) or (@is_in_traceback and looks_continued(line))
+}
+
+// Whether a line from this message's own sender is more of it.
+fn Owner.is_continued_by(self, line: Header) -> Bool {
+  (@is_in_traceback or looks_continued(line.text)) and are_close(@timestamp, line.timestamp)
 }
 
 // Takes a stream's next message or line, and passes any message that's now complete to `emit`.
 pub fn Gatherer.add<E>(edit self, line: [u8], emit: fn([u8]) fails E) {
-  has_header = header.is_present(line)
-  if not has_header {
-    // Until a stream has had a header, only a stack trace's own shape shows what belongs together.
-    if edit @waiting.last() is some(owner)
-        and (owner.has_header or line.is_empty() or looks_continued(line)) {
-      owner.attach(line)
-      return
-    }
-
-    // An empty line that nothing owns has no text to keep, and a count can't be 0.
-    if line.is_empty() { return }
-  }
-
-  @finish(emit)
-  @waiting.push_back(Owner { message: line, has_header, ends_its_line: line.ends_with("\n") })
+  if header.parse(line) is some(parsed) { @add_with_header(line, parsed) } else { @add_bare(line) }
+  if @waiting.size > max_waiting { @emit_first(emit) }
 }
 
 // Passes on the messages that are still held, at the end of the stream.
-pub fn Gatherer.finish<E>(edit self, emit: fn([u8]) fails E) {
-  while @waiting.pop_front() is some(owner) { emit(owner.message) }
+pub fn Gatherer.finish<E>(take self, emit: fn([u8]) fails E) {
+  for owner in @waiting { emit(owner.message) }
+}
+
+fn Gatherer.add_bare(edit self, line: [u8]) {
+  if @current is some(number) {
+    // Until a stream has had a header, only a stack trace's own shape shows what belongs together.
+    edit owner = @waiting[number - @emitted]
+    if owner.has_header or line.is_empty() or looks_continued(line) {
+      owner.attach(line)
+      return
+    }
+  }
+
+  // An empty line that nothing owns has no text to keep, and a count can't be 0.
+  if not line.is_empty() { @begin(Owner(line)) }
+}
+
+fn Gatherer.add_with_header(edit self, line: [u8], parsed: Header) {
+  sender = sender_of(parsed)
+  if sender is some(key) and @latest.get(key) is some(number) {
+    edit owner = @waiting[number - @emitted]
+    if owner.is_continued_by(parsed) {
+      owner.attach(parsed.text)
+      owner.timestamp = parsed.timestamp
+      @current = number
+      return
+    }
+  }
+
+  @begin(Owner { ..Owner(line), has_header: true, sender, timestamp: parsed.timestamp })
+}
+
+fn Gatherer.begin(edit self, take owner: Owner) {
+  number = @emitted + @waiting.size
+  if owner.sender is some(key) { @latest[key] = number }
+  @current = number
+  @waiting.push_back(owner)
+}
+
+fn Gatherer.emit_first<E>(edit self, emit: fn([u8]) fails E) {
+  owner = @waiting.pop_front() else panic("a message is waiting")
+  if owner.sender is some(key) and @latest.get(key) == @emitted { _ = @latest.swap_remove(key) }
+  @emitted += 1
+  emit(owner.message)
+}
+
+// All of a header but its timestamp, since that's all that attaching a line may drop. Returns none
+// if the header doesn't say who sent it.
+fn sender_of(line: Header) -> List<u8>? {
+  if line.host.is_empty() and line.app.is_empty() { return none }
+
+  var key: List<u8> = [u8(line.priority)]
+  for field in [line.host, line.app, line.process, line.message_id, line.structured_data] {
+    key.extend(field)
+    key.push(' ')
+  }
+
+  key
+}
+
+fn are_close(earlier: [u8], later: [u8]) -> Bool {
+  if earlier == later { return true }
+  (some(first), some(second)) = (header.moment(earlier), header.moment(later)) else return false
+  second - first <= max_pause and first - second <= max_pause
 }
 
 // One space isn't enough, since many senders begin every text with one. #011 is how rsyslog
@@ -51,4 +130,8 @@ pub fn Gatherer.finish<E>(edit self, emit: fn([u8]) fails E) {
 fn looks_continued(text: [u8]) -> Bool {
   unpadded = text.strip_prefix(" ") else text
   ["\t", " ", "#011", "Caused by: "].any(start => unpadded.starts_with(start))
+}
+
+fn begins_traceback(line: [u8]) -> Bool {
+  line.trim_end().ends_with("Traceback (most recent call last):")
 }

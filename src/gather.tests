@@ -27,3 +27,100 @@ test "a stream of lines loses nothing" (picks: [u8]) {
   lines = ["first"] + picks.map(pick => kinds[Int(pick) % kinds.size])
   expect gathered(lines).join("\n") == lines.join("\n")
 }
+
+fn from(sender: Str, text: Str, second: Int = 0) -> Text {
+  "<11>Jan  6 07:14:{second.zero_pad(2)} {sender}: {text}"
+}
+
+fn gathered_texts(lines: [Text]) -> List<Text> { gathered(lines.map(line => line[..])) }
+
+test "interleaved traces with a header on every line find their owners" {
+  lines = [
+    from("web app[1]", "boom"),
+    from("db app[1]", "bang"),
+    from("web app[1]", "\tat a", second: 2),
+    "\tat b",
+    from("db app[1]", "#011at c"),
+    from("web app[1]", "Caused by: d", second: 4),
+    from("web app[1]", "next", second: 4),
+    from("web app[1]", "  more", second: 4),
+  ]
+
+  expect gathered_texts(lines) == [
+    from("web app[1]", "boom\n\tat a\n\tat b\nCaused by: d"),
+    from("db app[1]", "bang\n#011at c"),
+    from("web app[1]", "next\n  more", second: 4),
+  ]
+}
+
+test "a line stays apart if its header differs, or it isn't indented" {
+  lines = [
+    from("web app[1]", "boom"),
+    each(
+      from("db app[1]", "\tat a"),
+      from("web other[1]", "\tat a"),
+      from("web app[2]", "\tat a"),
+      from("web app[1]", "\tat a", second: 3),
+      from("web app[1]", " one space"),
+      "<12>Jan  6 07:14:00 web app[1]: \tat a",
+      "<11>Jan  7 07:14:00 web app[1]: \tat a",
+      "<11>Jan  5 07:14:00 web app[1]: \tat a",
+    ),
+  ]
+
+  expect gathered_texts(lines) == lines
+}
+
+test "RFC 5424 lines are attached only if no field would be lost" {
+  expect gathered(["<11>1 - h a - - [x] \u{feff}boom", "<11>1 - h a - - [x] \u{feff}\tat a"])
+    == ["<11>1 - h a - - [x] \u{feff}boom\n\tat a"]
+  expect gathered(["<11>1 - h a - - [x] boom", "<11>1 - h a - - [y] \tat a"]).size == 2
+  expect gathered(["<11>1 - h a - m - boom", "<11>1 - h a - n - \tat a"]).size == 2
+  expect gathered(["<11>no sender", "<11>\tat a"]).size == 2
+}
+
+test "a Python traceback keeps its last line, and no more" {
+  trace = ["Traceback (most recent call last):", "  File \"a.py\"", "    f()", "KeyError: 1"]
+  expect gathered_texts((trace[..] + ["next"]).map(text => from("web py", text)))
+    == [from("web py", trace.join("\n")), from("web py", "next")]
+
+  whole = [from("web py", trace.join("\n")), from("web py", "next")]
+  expect gathered_texts(whole) == whole
+}
+
+test "an owner waits for 999 other messages, and not for 1,000" {
+  others = each(999, 1000)
+  lines = [from("web app", "boom")]
+    + List.filled(others, from("db app", "busy"))
+    + [from("web app", "\tat a"), from("db app", "\tat b")]
+
+  messages = gathered_texts(lines)
+  expect messages[0] == from("web app", if others == 999 { "boom\n\tat a" } else { "boom" })
+  expect messages.size == if others == 999 { 1000 } else { 1002 }
+  expect messages[others] == from("db app", "busy\n\tat b")
+}
+
+type Host = web | db | mail
+type Shape = first_line | indented | bare
+type Sent { host: Host, shape: Shape }
+
+test "matches a model that knows who sent each line" (sent: [Sent]) {
+  var lines = [from("boot app", "up")].list()
+  var model = [("boot", from("boot app", "up"))].list()
+  var current = 0
+  for n, one in sent {
+    text = if one.shape is :indented { "\tline {n}" } else { "line {n}" }
+    line = if one.shape is :bare { text } else { from("{one.host.name} app", text) }
+    lines.push(line)
+    owner = match one.shape {
+      :first_line => none
+      :indented => model.find_last_where(((host, _)) => host == one.host.name)
+      :bare => some(current)
+    }
+
+    if owner is some(at) { model[at].1.add("\n{text}") } else { model.push((one.host.name, line)) }
+    current = owner else (model.size - 1)
+  }
+
+  expect gathered_texts(lines) == model.map(((_, message)) => message)
+}

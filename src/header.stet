@@ -59,7 +59,10 @@ fn parse_rfc5424(priority: Priority, after_priority: [u8]) -> Header? {
   if rest.get(end) is some(next) and next is not ' ' | '\n' { return none }
 
   structured_data = without_nil(rest[..end])
-  text = rest[end..].strip_prefix(" ") else rest[end..]
+
+  // A byte-order mark here only says that the text is UTF-8.
+  after = rest[end..]
+  text = after.strip_prefix(" \u{feff}") else after.strip_prefix(" ") else after
   Header { priority, timestamp, host, app, process, message_id, structured_data, text }
 }
 

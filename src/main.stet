@@ -2,8 +2,8 @@
 import cli
 import io
 import system
-import ./counted
 import ./framing { Choice, Framing }
+import ./pieces
 import ./streams
 
 const exit_damaged = u8(1)
@@ -17,13 +17,17 @@ type Command =
 data Normalize {
   files: List<cli.FileOrDash>,  // the streams, or else standard input
   out: cli.FileOrDash?,         // where to write, in place of standard output
+  limit: pieces.Limit = 1024,   // the most bytes in a frame, with its count
   framing: List<Choice>,        // counted or newline, for one stream or for all
 }
 
 Command is cli.Cli
 
 Normalize is cli.Cli {
-  files as "FILE", out as "-o --out FILE", framing as "--framing [FILE=]KIND"
+  files as "FILE",
+  out as "-o --out FILE",
+  limit as "-l --limit BYTES",
+  framing as "--framing [FILE=]KIND"
 }
 
 // A command line that can't be obeyed.
@@ -99,7 +103,7 @@ fn normalize(options: Normalize) -> u8 {
   io.save_or_print(out, add => {
     for edit stream in opened {
       damage = streams.each_message(edit stream.reader, stream.framing, message => {
-        add(counted.frame(message))
+        for frame in pieces.frames(message, options.limit) { add(frame) }
       })
 
       if damage is some(found) {

@@ -1,5 +1,6 @@
 // These tests run the real main on a simulated machine.
 import server/scenarios { CommandResult, check_all_or_nothing, read_file, run_command, write_file }
+import ./counted
 
 fn with_tool(scene: fn()) {
   files = [("lines", "<13>a\r\n<13>b"), ("counts", "11 <13>c\n<13>d5 <13>e")]
@@ -43,8 +44,8 @@ test "frames that cross the reader's chunks are read whole" with scenarios {
   input = List.filled_by(40, n => counted.frame("<13>" + "x\n".repeat(n * n * 3))).flatten()
   with_tool(() => {
     write_file("long", input)
-    expect run_command("normalize --framing counted long").stdout.bytes == input
-    expect run_command("normalize --framing counted", input: input).stdout.bytes == input
+    expect run_command("normalize -l 10000 long").stdout.bytes == input
+    expect run_command("normalize -l 10000", input: input).stdout.bytes == input
   })
 }
 
@@ -101,5 +102,15 @@ test "continuation lines are attached, but never to another stream's message" wi
     expect run_command("normalize lines -", input: "\tat x\n<11>y\r\n\tat z\r\n")
       == printed("5 <13>a5 <13>b5 \tat x11 <11>y\n\tat z")
     expect run_command("normalize", input: "5 <11>y5 \tat z") == printed("11 <11>y\n\tat z")
+  })
+}
+
+test "a message over the limit is divided" with scenarios {
+  with_tool(() => {
+    expect run_command("normalize --limit 64", input: "<13>{"a".repeat(70)}\n").stdout
+      == "59 <13>[piece 1/3 e73d7536] {"a".repeat(34)}59 <13>[piece 2/3 e73d7536] {"a".repeat(34)}"
+        + "27 <13>[piece 3/3 e73d7536] aa"
+    expect run_command("normalize --limit 63 lines")
+      == refused("--limit: must be at least 64, to leave room for a piece's marker (see --help)")
   })
 }

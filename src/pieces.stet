@@ -1,0 +1,99 @@
+// Divides a message that's too large into numbered pieces, such as
+//
+//     <11>Jan  6 07:14:29 web app: [piece 2/5 1a2b3c4d] some of the text
+//
+// Every piece repeats a lead, which is normally the header, so that the receiver files it under the
+// right sender. The message is the lead, followed by each piece's text.
+import codec
+import crc
+import ./counted
+import ./cuts
+import ./header
+
+const digits = ascii_set("0123456789")
+const marker_start = "[piece "
+const checksum_size = 8
+
+// The size of a marker, apart from its two numbers.
+const marker_size = "[piece / 1a2b3c4d] ".size
+
+// The most bytes that a frame may take, with its count. The smallest limit leaves room for a count,
+// a marker and a character, however large the message is.
+pub type Limit = Int where it >= 64, "must be at least 64, to leave room for a piece's marker"
+
+pub data Piece {
+  lead: [u8],
+  number: Int,  // from 1
+  total: Int,
+  checksum: [u8],  // of the whole message, which tells its pieces from another's
+  text: [u8],
+}
+
+pub fn checksum_of(message: [u8]) -> List<u8> {
+  claim result.size == checksum_size
+
+  codec.hex(crc.crc32(0, message).be_bytes()).into_bytes()
+}
+
+// Returns the frames that carry a message to the receiver.
+pub fn frames(message: [u8], limit: Limit) -> List<List<u8>> {
+  tested claim every frame in result { frame.size <= limit }
+
+  // A message that would be mistaken for a piece is wrapped in one, so that it comes back as it is.
+  if message.size + digit_count(message.size) < limit and read(message) is none {
+    return [counted.frame(message)]
+  }
+
+  checksum = checksum_of(message)
+  var framed = List<List<u8>>()
+  for piece in divide(message, checksum, limit) { framed.push(counted.frame(piece.bytes())) }
+  framed
+}
+
+fn divide(message: [u8], checksum: [u8], limit: Limit) -> List<Piece> {
+  // No count is longer than the limit is, and there are no more pieces than bytes.
+  space = limit - digit_count(limit) - 1 - marker_size - 2 * digit_count(max(message.size, 1))
+  lead = message[..lead_size(message, space)]
+  texts = cuts.parts(message[lead.size..], space - lead.size)
+  List.filled_by(texts.size, at => {
+    Piece { lead, number: at + 1, total: texts.size, checksum, text: texts[at] }
+  })
+}
+
+// The lead is the header, or failing that just the priority. It has to leave an eighth of the space
+// for text, or a long header would be repeated for every few bytes. It can't hold a marker's start,
+// since the first of those is the one that's read.
+fn lead_size(message: [u8], space: Int) -> Size {
+  if header.parse(message) is some(parsed) and header.read_priority(message) is some((_, rest)) {
+    for size in [message.size - parsed.text.size, message.size - rest.size] {
+      leaves_room = space - size >= max(space / 8, cuts.widest_character)
+      if leaves_room and not message[..size].contains(marker_start) { return size }
+    }
+  }
+
+  0
+}
+
+fn digit_count(number: Int) -> Int { "{number}".size }
+
+fn Piece.bytes(self) -> List<u8> {
+  concat([@lead, "[piece {@number}/{@total} ", @checksum, "] ", @text])
+}
+
+// Returns none if the message isn't a piece.
+pub fn read(message: [u8]) -> Piece? {
+  start = try message.find_bytes(marker_start)
+  (number, after_number) = try read_number(message[start + marker_start.size..], '/')
+  (total, rest) = try read_number(after_number, ' ')
+  checksum = try rest.slice(0, checksum_size)
+  text = try rest[checksum_size..].strip_prefix("] ")
+  if not 1 <= number <= total { return none }
+  Piece { lead: message[..start], number, total, checksum, text }
+}
+
+// Returns a number, and what follows the separator after it.
+fn read_number(bytes: [u8], separator: u8) -> (Int, [u8])? {
+  end = bytes.skip(0, digits)
+  if bytes.get(end) != separator { return none }
+  (try bytes[..end].parse_digits(10), bytes[end + 1..])
+}

@@ -2,8 +2,10 @@
 import cli
 import io
 import system
+import ./counted
 import ./framing { Choice, Framing }
 import ./pieces
+import ./rejoin { Rejoiner }
 import ./streams
 
 const exit_damaged = u8(1)
@@ -13,6 +15,7 @@ const exit_undecided = u8(3)
 // Rewrites syslog streams as one counted stream, for a receiver with a strict size limit.
 type Command =
   | normalize(Normalize)  // write the streams as one counted stream
+  | rejoin(Rejoin)        // put the divided messages of a counted stream back together
 
 data Normalize {
   files: List<cli.FileOrDash>,  // the streams, or else standard input
@@ -21,7 +24,13 @@ data Normalize {
   framing: List<Choice>,        // counted or newline, for one stream or for all
 }
 
+data Rejoin {
+  files: List<cli.FileOrDash>,  // the counted streams, or else standard input
+  out: cli.FileOrDash?,         // where to write, in place of standard output
+}
+
 Command is cli.Cli
+Rejoin is cli.Cli { files as "FILE", out as "-o --out FILE" }
 
 Normalize is cli.Cli {
   files as "FILE",
@@ -96,6 +105,12 @@ fn detect_or_ask(name: Str, edit reader: io.Reader) -> Framing? {
   none
 }
 
+fn report_damage(name: Str, damage: streams.Damage?, edit exit_code: u8) {
+  found = damage else return
+  warn("{name}: {found.text()}")
+  exit_code = exit_damaged
+}
+
 fn normalize(options: Normalize) -> u8 {
   inputs = inputs_of(options.files)
   out = output_path(options.out, inputs)
@@ -106,10 +121,31 @@ fn normalize(options: Normalize) -> u8 {
         for frame in pieces.frames(message, options.limit) { add(frame) }
       })
 
-      if damage is some(found) {
-        warn("{stream.name}: {found.text()}")
-        exit_code = exit_damaged
-      }
+      report_damage(stream.name, damage, edit exit_code)
+    }
+  })
+
+  exit_code
+}
+
+// The inputs share one Rejoiner, since a receiver may start a new file between two pieces.
+fn rejoin_pieces(options: Rejoin) -> u8 {
+  inputs = inputs_of(options.files)
+  var exit_code = u8(0)
+  io.save_or_print(output_path(options.out, inputs), add => {
+    var rejoiner = Rejoiner()
+    for input in inputs {
+      var reader = io.reader_or_stdin(input.path)
+      damage = streams.each_frame(edit reader, message => {
+        rejoiner.add(message, whole => add(counted.frame(whole)))
+      })
+
+      report_damage(input.name, damage, edit exit_code)
+    }
+
+    for problem in rejoiner.finish(piece => add(counted.frame(piece))) {
+      warn("{problem}, so it was left in pieces")
+      exit_code = exit_damaged
     }
   })
 
@@ -119,6 +155,7 @@ fn normalize(options: Normalize) -> u8 {
 fn run(command: Command) -> u8 {
   match command {
     :normalize(options) => normalize(options)
+    :rejoin(options) => rejoin_pieces(options)
   }
 }
 

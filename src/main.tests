@@ -114,3 +114,28 @@ test "a message over the limit is divided" with scenarios {
       == refused("--limit: must be at least 64, to leave room for a piece's marker (see --help)")
   })
 }
+
+test "rejoining gives what normalizing without a limit would" with scenarios {
+  trace = "<11>Jan  6 07:14:29 web app: boom\n" + "\tat größe.€(😀.java:1)\n".repeat(30)
+  with_tool(() => {
+    whole = run_command("normalize --limit 100000 lines - counts", input: trace)
+    divided = run_command("normalize --limit 80 lines - counts", input: trace)
+    expect divided.stdout.contains("[piece 10/")
+    expect run_command("rejoin", input: divided.stdout) == whole
+  })
+}
+
+test "pieces are rejoined across files, and a missing one is reported" with scenarios {
+  with_tool(() => {
+    write_file("one", "26 <13>[piece 1/2 4d0a3204] a")
+    write_file("two", "26 <13>[piece 2/2 4d0a3204] b")
+    expect run_command("rejoin one two") == printed("6 <13>ab")
+    expect run_command("rejoin two") == CommandResult {
+      exit_code: 1,
+      stdout: "26 <13>[piece 2/2 4d0a3204] b",
+      stderr: "logframe: message 4d0a3204 has only 1 of its 2 pieces, so it was left in pieces\n",
+    }
+
+    expect run_command("rejoin lines").exit_code == 1
+  })
+}

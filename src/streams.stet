@@ -38,7 +38,8 @@ fn each_line<E>(edit reader: io.Reader, handle: fn([u8]) fails E) {
   while reader.read_until('\n') is some(line) { handle(line.strip_suffix("\r") else line) }
 }
 
-fn each_frame<E>(edit reader: io.Reader, handle: fn([u8]) fails E) -> Damage? {
+// Passes each counted message to `handle` as it is, until the stream ends or is damaged.
+pub fn each_frame<E>(edit reader: io.Reader, handle: fn([u8]) fails E) -> Damage? {
   while reader.fill(1) > 0 {
     gap = counted.gap_size(reader.buffered())
     if gap > 0 {

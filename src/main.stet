@@ -4,6 +4,7 @@ import io
 import system
 import ./counted
 import ./framing { Choice, Framing }
+import ./listing
 import ./pieces
 import ./rejoin { Rejoiner }
 import ./streams
@@ -16,6 +17,7 @@ const exit_undecided = u8(3)
 type Command =
   | normalize(Normalize)  // write the streams as one counted stream
   | rejoin(Rejoin)        // put the divided messages of a counted stream back together
+  | inspect(Inspect)      // show each stream's framing, headers and messages
 
 data Normalize {
   files: List<cli.FileOrDash>,  // the streams, or else standard input
@@ -29,7 +31,13 @@ data Rejoin {
   out: cli.FileOrDash?,         // where to write, in place of standard output
 }
 
+data Inspect {
+  files: List<cli.FileOrDash>,  // the streams, or else standard input
+  framing: List<Choice>,        // counted or newline, for one stream or for all
+}
+
 Command is cli.Cli
+Inspect is cli.Cli { files as "FILE", framing as "--framing [FILE=]KIND" }
 Rejoin is cli.Cli { files as "FILE", out as "-o --out FILE" }
 
 Normalize is cli.Cli {
@@ -152,10 +160,27 @@ fn rejoin_pieces(options: Rejoin) -> u8 {
   exit_code
 }
 
+fn inspect(options: Inspect) -> u8 {
+  var opened = open_streams(inputs_of(options.files), options.framing), exit_code = u8(0)
+  io.with_stdout(add => {
+    for edit stream in opened {
+      add("== {listing.printable(stream.name)}: {stream.framing.name} framing\n")
+      damage = streams.each_message(edit stream.reader, stream.framing, message => {
+        add(listing.entry(message))
+      })
+
+      report_damage(stream.name, damage, edit exit_code)
+    }
+  })
+
+  exit_code
+}
+
 fn run(command: Command) -> u8 {
   match command {
     :normalize(options) => normalize(options)
     :rejoin(options) => rejoin_pieces(options)
+    :inspect(options) => inspect(options)
   }
 }
 

@@ -139,3 +139,24 @@ test "pieces are rejoined across files, and a missing one is reported" with scen
     expect run_command("rejoin lines").exit_code == 1
   })
 }
+
+test "inspect shows each stream's framing and messages" with scenarios {
+  with_tool(() => {
+    listed = """
+      == -: newline framing
+      user.err  time=Jan  6 07:14:29  host=web  app=app
+        | boom
+        |   at a
+      == counts: counted framing
+      user.notice
+        | c
+        | <13>d
+      user.notice
+        | e
+      """
+
+    expect run_command("inspect - counts", input: "<11>Jan  6 07:14:29 web app: boom\n  at a\n")
+      == printed("{listed}\n")
+    expect run_command("inspect", input: "5 a\nb\nc").exit_code == 3
+  })
+}

@@ -79,28 +79,36 @@ fn output_path(out: cli.FileOrDash?, inputs: [Input]) -> Path? {
 
 fn warn(message: Str) { Log.line("logframe: {system.unquoted_line(message)}") }
 
-// An input whose framing is settled, and none of which has been consumed.
-type Stream { name: Text, reader: io.Reader, framing: Framing }
+// An input whose framing is settled. Only a pipe is held open until its turn, since it can't be
+// read again, and there may be more files than the system lets one program open.
+type Stream { input: Input, framing: Framing, held: io.Reader? }
+
+// Passes each message to `handle`, and reports any damage.
+fn Stream.each_message<E>(edit self, edit exit_code: u8, handle: fn([u8]) fails E) {
+  var reader = @held.take() else io.reader_or_stdin(@input.path)
+  damage = streams.each_message(edit reader, @framing, handle)
+  report_damage(@input.name, damage, edit exit_code)
+}
 
 // Settles every input's framing first, so that nothing is written while a choice is open.
-fn open_streams(inputs: [Input], choices: [Choice]) -> List<Stream> {
+fn settle_framings(inputs: [Input], choices: [Choice]) -> List<Stream> {
   for choice in choices {
     if choice.file is some(file) and not inputs.any(input => input.name == file) {
       fail Misuse { message: "--framing names {file}, which isn't one of the inputs" }
     }
   }
 
-  var opened = List<Stream>()
+  var settled = List<Stream>()
   for input in inputs {
     var reader = io.reader_or_stdin(input.path)
-    settled = framing.chosen(choices, input.name) else detect_or_ask(input.name, edit reader)
-    if settled is some(kind) {
-      opened.push(Stream { name: input.name, reader, framing: kind })
-    }
+    kind =
+      framing.chosen(choices, input.name) else detect_or_ask(input.name, edit reader) else continue
+    can_reopen = input.path is not none and reader.size() is not none
+    settled.push(Stream { input, framing: kind, held: if can_reopen { none } else { reader } })
   }
 
-  if opened.size < inputs.size { fail Undecided {} }
-  opened
+  if settled.size < inputs.size { fail Undecided {} }
+  settled
 }
 
 fn detect_or_ask(name: Str, edit reader: io.Reader) -> Framing? {
@@ -122,14 +130,13 @@ fn report_damage(name: Str, damage: streams.Damage?, edit exit_code: u8) {
 fn normalize(options: Normalize) -> u8 {
   inputs = inputs_of(options.files)
   out = output_path(options.out, inputs)
-  var opened = open_streams(inputs, options.framing), exit_code = u8(0)
+  var settled = settle_framings(inputs, options.framing)
+  var exit_code = u8(0)
   io.save_or_print(out, add => {
-    for edit stream in opened {
-      damage = streams.each_message(edit stream.reader, stream.framing, message => {
+    for edit stream in settled {
+      stream.each_message(edit exit_code, message => {
         for frame in pieces.frames(message, options.limit) { add(frame) }
       })
-
-      report_damage(stream.name, damage, edit exit_code)
     }
   })
 
@@ -161,15 +168,12 @@ fn rejoin_pieces(options: Rejoin) -> u8 {
 }
 
 fn inspect(options: Inspect) -> u8 {
-  var opened = open_streams(inputs_of(options.files), options.framing), exit_code = u8(0)
+  var settled = settle_framings(inputs_of(options.files), options.framing)
+  var exit_code = u8(0)
   io.with_stdout(add => {
-    for edit stream in opened {
-      add("== {listing.printable(stream.name)}: {stream.framing.name} framing\n")
-      damage = streams.each_message(edit stream.reader, stream.framing, message => {
-        add(listing.entry(message))
-      })
-
-      report_damage(stream.name, damage, edit exit_code)
+    for edit stream in settled {
+      add("== {listing.printable(stream.input.name)}: {stream.framing.name} framing\n")
+      stream.each_message(edit exit_code, message => add(listing.entry(message)))
     }
   })
 

@@ -1,0 +1,22 @@
+#!/bin/sh
+# Tries the built program, $PROGRAM, on real pipes and on many files.
+set -eu
+
+# A pipe's opening is examined, and must then still be there to read.
+mkfifo pipe
+printf '7 <13>a\nb5 <13>c' > pipe &
+printf '<13>d\n\tat e\n' | "$PROGRAM" normalize pipe - > out
+wait
+printf '7 <13>a\nb5 <13>c11 <13>d\n\tat e' | cmp - out
+
+# There are more inputs than can be open at once.
+mkdir many
+for n in $(seq 100 399); do echo "<13>$n" > "many/$n"; done
+(ulimit -n 100 && "$PROGRAM" normalize many/* > out)
+for n in $(seq 100 399); do printf '7 <13>%s' "$n"; done | cmp - out
+
+# A wild count is damage, and not a reason to ask for a terabyte of memory.
+code=0
+printf '999999999999 <13>a' | "$PROGRAM" normalize 2> err || code=$?
+[ "$code" = 1 ]
+grep -q 'ends inside the message at byte 0' err

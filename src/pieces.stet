@@ -37,7 +37,7 @@ pub fn checksum_of(message: [u8]) -> List<u8> {
 
 // Returns the frames that carry a message to the receiver.
 pub fn frames(message: [u8], limit: Limit) -> List<List<u8>> {
-  tested claim every frame in result { frame.size <= limit }
+  claim every frame in result { frame.size <= limit }
 
   // A message that would be mistaken for a piece is wrapped in one, so that it comes back as it is.
   if message.size + digit_count(message.size) < limit and read(message) is none {
@@ -46,24 +46,53 @@ pub fn frames(message: [u8], limit: Limit) -> List<List<u8>> {
 
   checksum = checksum_of(message)
   var framed = List<List<u8>>()
-  for piece in divide(message, checksum, limit) { framed.push(counted.frame(piece.bytes())) }
+  for piece in divide(message, checksum, limit) {
+    invariant every frame in framed { frame.size <= limit }
+
+    bytes = piece.bytes()
+    proof has_fewer_digits(bytes.size, limit)
+    framed.push(counted.frame(bytes))
+  }
+
   framed
 }
 
 fn divide(message: [u8], checksum: [u8], limit: Limit) -> List<Piece> {
+  require checksum.size == checksum_size
+  claim result.size >= 1 and result[0].lead + result.flat_map(piece => piece.text) == message
+  claim every at, piece in result {
+    piece.number == at + 1
+      and piece.total == result.size
+      and piece.lead == result[0].lead
+      and piece.checksum == checksum
+  }
+
+  claim every piece in result { decimal(limit).size + 1 + size_of(piece) <= limit }
+
   // No count is longer than the limit is, and there are no more pieces than bytes.
   space = limit - digit_count(limit) - 1 - marker_size - 2 * digit_count(max(message.size, 1))
   lead = message[..lead_size(message, space)]
   texts = cuts.parts(message[lead.size..], space - lead.size)
-  List.filled_by(texts.size, at => {
+  divided = List.filled_by(texts.size, at => {
     Piece { lead, number: at + 1, total: texts.size, checksum, text: texts[at] }
   })
+
+  proof flat_map_same(divided, piece => piece.text, texts, text => text)
+  prove every number in 1..=texts.size {
+    decimal(number).size <= decimal(max(message.size, 1)).size
+  } by {
+    has_fewer_digits(number, max(message.size, 1))
+  }
+
+  divided
 }
 
 // The lead is the header, or failing that just the priority. It has to leave an eighth of the space
 // for text, or a long header would be repeated for every few bytes. It can't hold a marker's start,
 // since the first of those is the one that's read.
 fn lead_size(message: [u8], space: Int) -> Size {
+  claim result <= message.size and (result == 0 or result + cuts.widest_character <= space)
+
   if header.parse(message) is some(parsed) and header.read_priority(message) is some((_, rest)) {
     for size in [message.size - parsed.text.size, message.size - rest.size] {
       leaves_room = space - size >= max(space / 8, cuts.widest_character)
@@ -74,9 +103,33 @@ fn lead_size(message: [u8], space: Int) -> Size {
   0
 }
 
-fn digit_count(number: Int) -> Int { "{number}".size }
+fn digit_count(number: Int) -> Int {
+  require number >= 0
+  claim result == decimal(number).size
+
+  "{number}".size
+}
+
+proof fn has_fewer_digits(smaller: Int, larger: Int) {
+  require 0 <= smaller <= larger
+  decreases larger
+  claim decimal(smaller).size <= decimal(larger).size
+
+  if smaller >= 10 { has_fewer_digits(smaller / 10, larger / 10) }
+}
+
+spec fn size_of(piece: Piece) -> Int {
+  piece.lead.size
+    + "[piece / ] ".size
+    + signed_decimal(piece.number).size
+    + signed_decimal(piece.total).size
+    + piece.checksum.size
+    + piece.text.size
+}
 
 fn Piece.bytes(self) -> List<u8> {
+  claim result.size == size_of(self)
+
   concat([@lead, "[piece {@number}/{@total} ", @checksum, "] ", @text])
 }
 

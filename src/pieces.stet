@@ -67,7 +67,8 @@ fn divide(message: [u8], checksum: [u8], limit: Limit) -> List<Piece> {
       and piece.checksum == checksum
   }
 
-  claim every piece in result { decimal(limit).size + 1 + size_of(piece) <= limit }
+  claim every piece in result { is_well_formed(piece) }
+  claim every piece in result { decimal(limit).size + 1 + spelling(piece).size <= limit }
 
   // No count is longer than the limit is, and there are no more pieces than bytes.
   space = limit - digit_count(limit) - 1 - marker_size - 2 * digit_count(max(message.size, 1))
@@ -92,6 +93,7 @@ fn divide(message: [u8], checksum: [u8], limit: Limit) -> List<Piece> {
 // since the first of those is the one that's read.
 fn lead_size(message: [u8], space: Int) -> Size {
   claim result <= message.size and (result == 0 or result + cuts.widest_character <= space)
+  claim not message[..result].contains(marker_start)
 
   if header.parse(message) is some(parsed) and header.read_priority(message) is some((_, rest)) {
     for size in [message.size - parsed.text.size, message.size - rest.size] {
@@ -118,17 +120,26 @@ proof fn has_fewer_digits(smaller: Int, larger: Int) {
   if smaller >= 10 { has_fewer_digits(smaller / 10, larger / 10) }
 }
 
-spec fn size_of(piece: Piece) -> Int {
-  piece.lead.size
-    + "[piece / ] ".size
-    + signed_decimal(piece.number).size
-    + signed_decimal(piece.total).size
-    + piece.checksum.size
-    + piece.text.size
+spec fn spelling(piece: Piece) -> [u8] {
+  piece.lead
+    + marker_start.bytes
+    + signed_decimal(piece.number)
+    + ['/']
+    + signed_decimal(piece.total)
+    + [' ']
+    + piece.checksum
+    + "] ".bytes
+    + piece.text
+}
+
+spec fn is_well_formed(piece: Piece) -> Bool {
+  not piece.lead.contains(marker_start)
+    and 1 <= piece.number <= piece.total
+    and piece.checksum.size == checksum_size
 }
 
 fn Piece.bytes(self) -> List<u8> {
-  claim result.size == size_of(self)
+  claim result == spelling(self)
 
   concat([@lead, "[piece {@number}/{@total} ", @checksum, "] ", @text])
 }
@@ -149,4 +160,35 @@ fn read_number(bytes: [u8], separator: u8) -> (Int, [u8])? {
   end = bytes.skip(0, digits)
   if bytes.get(end) != separator { return none }
   (try bytes[..end].parse_digits(10), bytes[end + 1..])
+}
+
+// A piece is read as it was written, whatever its text holds.
+pub proof fn reads_back(message: [u8], piece: Piece) {
+  require is_well_formed(piece), message == spelling(piece)
+  claim read(message) == piece
+
+  start = piece.lead.size
+  prove appears_at(message, marker_start, start)
+  prove every at in 0..start { not appears_at(message, marker_start, at) } by {
+    prove not appears_at(piece.lead, marker_start, at)
+    cases at + marker_start.size <= start
+  }
+
+  prove message.find_bytes(marker_start) == start
+
+  tail = piece.checksum + "] ".bytes + piece.text
+  from_total = decimal(piece.total) + [' '] + tail
+  from_number = message[start + marker_start.size..]
+  prove from_number == decimal(piece.number) + ['/'] + from_total
+  reads_number(from_number, piece.number, '/', from_total)
+  reads_number(from_number[decimal(piece.number).size + 1..], piece.total, ' ', tail)
+}
+
+proof fn reads_number(bytes: [u8], number: Int, separator: u8, rest: [u8]) {
+  require 0 <= number <= Int.max_value(), separator == '/' or separator == ' '
+  require bytes == decimal(number) + [separator] + rest
+  claim read_number(bytes, separator) is some((found, after)) and found == number and after == rest
+
+  number_reads_back(number, 0)
+  number_reads_back_at(bytes, 0, number)
 }

@@ -48,3 +48,13 @@ test "pieces fit and hold whole characters, however many digits their numbers ha
   message = "<13>app: " + "a😀é€".repeat(each(7, 10, 99, 100, 1000, 10_000))
   expect sent(message, limit).all(frame => frame.size <= limit)
 }
+
+test "no character is cut, in the header or the text" (data: Text, text: Text, extra: u8) {
+  message = each(
+    "<11>1 - web app - - [x k=\"{data}\"] \u{feff}{text}",
+    "<11>Jan  6 07:14:29 {data}: {text}",
+    "{data}{text}",
+  ) + "😀€é".repeat(40)
+
+  expect frames(message, 64 + Int(extra)).all(frame => frame.utf8() is not none)
+}

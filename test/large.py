@@ -1,0 +1,75 @@
+#!/usr/bin/env python3
+"""Sends large streams through the built program, and reads its output as a receiver would."""
+import os
+import random
+import re
+import subprocess
+import zlib
+
+PIECE = re.compile(rb"(.*?)\[piece (\d+)/(\d+) ([0-9a-f]{8})\] (.*)", re.S)
+rng = random.Random(1)
+
+
+def run(*arguments, stdin=b""):
+    command = [os.environ["PROGRAM"], *arguments]
+    return subprocess.run(command, input=stdin, stdout=subprocess.PIPE, check=True).stdout
+
+
+def counted(messages):
+    return b"".join(b"%d %s" % (len(message), message) for message in messages)
+
+
+def receive(stream, limit):
+    """Checks every frame, and rejoins the pieces without the program's help."""
+    messages, texts, at = [], [], 0
+    while at < len(stream):
+        space = stream.index(b" ", at)
+        end = space + 1 + int(stream[at:space])
+        assert end - at <= limit and end <= len(stream)
+        message, at = stream[space + 1 : end], end
+        message.decode()
+        piece = PIECE.fullmatch(message)
+        if not piece:
+            messages.append(message)
+            continue
+
+        lead, number, total, checksum, text = piece.groups()
+        texts.append(text)
+        assert int(number) == len(texts)
+        if number == total:
+            messages.append(lead + b"".join(texts))
+            assert zlib.crc32(messages[-1]) == int(checksum, 16)
+            texts = []
+
+    assert not texts
+    return messages
+
+
+def shredded(count):
+    """Returns lines from several machines, with their traces interleaved, and the whole messages."""
+    lines, messages, latest = [], [], {}
+    for n in range(count):
+        host = rng.randrange(5)
+        header = f"<11>Jan  6 07:14:29 web{host} app[7]: "
+        if host in latest and rng.random() < 0.9:
+            text = f"\tat größe.€{n}(😀.java)"
+            messages[latest[host]] += "\n" + text
+        else:
+            text = f"failure {n}"
+            latest[host] = len(messages)
+            messages.append(header + text)
+        lines.append(header + text + "\n")
+
+    return "".join(lines).encode(), [message.encode() for message in messages]
+
+
+lines, traces = shredded(200_000)
+with open("lines", "wb") as file:
+    file.write(lines)
+
+# One message is far larger than the opening that's examined, and than any buffer.
+whole = [b"<13>first", ("<13>big: " + "é€😀\n<13>x" * 500_000).encode(), b"<13>last\n"]
+for limit in [64, 100, 1024, 65536]:
+    divided = run("normalize", "--limit", str(limit), "lines", "-", stdin=counted(whole))
+    assert receive(divided, limit) == traces + whole
+    assert run("rejoin", stdin=divided) == counted(traces + whole)

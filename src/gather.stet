@@ -57,6 +57,13 @@ pub fn Gatherer.add<E>(edit self, line: [u8], emit: fn([u8]) fails E) {
   if @waiting.size > max_waiting { @emit_first(emit) }
 }
 
+// Passes on a message that mustn't be joined to any other, after all those before it.
+pub fn Gatherer.add_alone<E>(edit self, message: [u8], emit: fn([u8]) fails E) {
+  while not @waiting.is_empty() { @emit_first(emit) }
+  @current = none
+  emit(message)
+}
+
 // Passes on the messages that are still held, at the end of the stream.
 pub fn Gatherer.finish<E>(take self, emit: fn([u8]) fails E) {
   for owner in @waiting { emit(owner.message) }

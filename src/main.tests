@@ -160,3 +160,11 @@ test "inspect shows each stream's framing and messages" with scenarios {
     expect run_command("inspect", input: "5 a\nb\nc").exit_code == 3
   })
 }
+
+test "pieces that are normalized again aren't taken for continuation lines" with scenarios {
+  with_tool(() => {
+    once = run_command("normalize --limit 64 lines -", input: "no header ".repeat(10)).stdout
+    twice = run_command("normalize", input: once).stdout
+    expect run_command("rejoin", input: twice) == printed(once)
+  })
+}

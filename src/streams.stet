@@ -3,6 +3,7 @@ import io
 import ./counted
 import ./framing { Framing }
 import ./gather { Gatherer }
+import ./pieces
 
 // Why the rest of a counted stream can't be read. Each case holds its frame's offset in bytes.
 pub type Damage = cut_short(Int) | no_count(Int)
@@ -23,7 +24,11 @@ pub fn each_message<E>(
 ) -> Damage? {
   var gatherer = Gatherer()
   damage = match framing {
-    :counted => each_frame(edit reader, message => gatherer.add(message, handle))
+    :counted => each_frame(edit reader, message => {
+      // A piece from an earlier run couldn't be rejoined if anything were attached to it.
+      is_piece = pieces.read(message) is not none
+      if is_piece { gatherer.add_alone(message, handle) } else { gatherer.add(message, handle) }
+    })
     :newline => {
       each_line(edit reader, line => gatherer.add(line, handle))
       none

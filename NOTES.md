@@ -18,3 +18,27 @@
 5. When a stream fits both framings, I'm asked, and nothing is written until I've chosen.
 6. A line is never attached to another stream's message, or against what its header says.
 7. No log text is lost unless I'm told.
+
+## Other rules
+- Streams are written one after another, as they were named, and each one's messages in the order
+  that they began.
+- A stream also counts as fitting both framings if it begins like a counted one, has newlines, and
+  its counts go wrong before any has led to a second header.
+- In a newline stream, CR LF ends a line as LF does, and the last line needs neither. Lines are joined
+  with LF.
+- A newline that's inside a count is kept, even at the message's end. Line endings between frames are
+  skipped.
+- Before a stream's first header, each line is a message of its own, with no header added, unless it's
+  empty or looks like part of a trace. Empty lines at the very start are dropped.
+- A line whose header names neither a host nor an app is never attached to another message.
+- After a wrong count, the rest of that stream is left out, since a guess could split a message. So is
+  a last message that's cut short. Both are reported with their byte offset, counted from 0.
+- Bytes that aren't UTF-8 pass through unchanged. `inspect` shows them, and control characters, in hex.
+- If a header would leave a piece less than an eighth of its space, or holds `[piece `, only the
+  priority is repeated, and the rest of the header is divided with the text.
+- A message that already looks like a piece is wrapped in another, so it comes back as it was. A
+  stream that's normalized twice has to be rejoined twice. No line is attached to a counted piece,
+  or across one.
+- `rejoin` reads only counted streams, and attaches no lines. It writes a message when its last piece
+  arrives, and leftover pieces at the end.
+- `-o` replaces its file all at once, and refuses a file that's named as an input.

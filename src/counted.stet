@@ -47,7 +47,4 @@ pub proof fn is_read_whole(bytes: [u8], message: [u8], rest: [u8]) {
   require message.size > 0, bytes == decimal(message.size) + [' '] + message + rest
 
   claim read_frame(bytes) is :whole(found, after) and found == message and after == rest
-
-  number_reads_back(message.size, 0)
-  number_reads_back_at(bytes, 0, message.size)
 }

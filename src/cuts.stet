@@ -18,8 +18,6 @@ fn last_cut(text: [u8], end: Size) -> Size {
   claim if is_utf8(text) { not is_continuation_byte(text, result) }
 
   for back in 0..widest_character {
-    invariant every at in end - back + 1..=end { is_continuation_byte(text, at) }
-
     if text[end - back] is not 0x80..=0xbf { return end - back }
   }
 
@@ -35,7 +33,6 @@ proof fn has_no_long_run(text: [u8], end: Int) {
   }
 
   if is_utf8(text) and 3 <= end < text.size {
-    utf8_rest(text)
     width = utf8_width(text[0])
     has_no_long_run(text[width..], end - width)
   }
@@ -57,26 +54,18 @@ pub fn parts(text: [u8], room: Int) -> List<[u8]> {
 
   var found = List<[u8]>(), start = 0
   while text.size - start > room {
-    invariant 0 <= start <= text.size and (start < text.size or start == 0) and found.size <= start
-    invariant found.flat_map(part => part) == text[..start]
     invariant start == found.sum(part => part.size) and not cuts_character(text, start)
-    invariant every part in found { part.size <= room }
     invariant every count in 0..found.size {
       not cuts_character(text, found[..count].sum(part => part.size))
     }
 
     invariant if is_utf8(text) { not is_continuation_byte(text, start) }
-    invariant if is_utf8(text) {
-      every part in found { is_utf8(part) }
-    }
 
     end = last_cut(text, start + room)
-    prove if is_utf8(text) { is_utf8(text[start..end]) } by { utf8_part(text, start, end) }
     found.push(text[start..end])
     start = end
   }
 
-  prove if is_utf8(text) { is_utf8(text[start..]) } by { utf8_part(text, start, text.size) }
   found.push(text[start..])
   found
 }

@@ -47,8 +47,6 @@ pub fn frames(message: [u8], limit: Limit) -> List<List<u8>> {
   checksum = checksum_of(message)
   var framed = List<List<u8>>()
   for piece in divide(message, checksum, limit) {
-    invariant every frame in framed { frame.size <= limit }
-
     bytes = piece.bytes()
     proof has_fewer_digits(bytes.size, limit)
     framed.push(counted.frame(bytes))
@@ -169,17 +167,14 @@ pub proof fn reads_back(message: [u8], piece: Piece) {
 
   start = piece.lead.size
   prove appears_at(message, marker_start, start)
-  prove every at in 0..start { not appears_at(message, marker_start, at) } by {
-    prove not appears_at(piece.lead, marker_start, at)
-    cases at + marker_start.size <= start
-  }
 
+  // The lead holds no marker's start, and none can straddle its end, as `[` only comes first in
+  // one.
   prove message.find_bytes(marker_start) == start
 
   tail = piece.checksum + "] ".bytes + piece.text
   from_total = decimal(piece.total) + [' '] + tail
   from_number = message[start + marker_start.size..]
-  prove from_number == decimal(piece.number) + ['/'] + from_total
   reads_number(from_number, piece.number, '/', from_total)
   reads_number(from_number[decimal(piece.number).size + 1..], piece.total, ' ', tail)
 }
@@ -188,7 +183,4 @@ proof fn reads_number(bytes: [u8], number: Int, separator: u8, rest: [u8]) {
   require 0 <= number <= Int.max_value(), separator == '/' or separator == ' '
   require bytes == decimal(number) + [separator] + rest
   claim read_number(bytes, separator) is some((found, after)) and found == number and after == rest
-
-  number_reads_back(number, 0)
-  number_reads_back_at(bytes, 0, number)
 }

@@ -88,20 +88,10 @@ pub fn Evidence.readings(self) -> Text {
 // The user's choice, written as KIND for every stream, or as FILE=KIND for one.
 pub data Choice { file: Text?, framing: Framing }
 
-pub Choice is Shown {
-  fn text(self) -> Text {
-    if @file is some(name) { "{name}={@framing.name}" } else { @framing.name }
-  }
-}
-
-pub Choice is FromText {
-  misfit = "must be counted, newline, FILE=counted or FILE=newline"
-
-  fn read(text: Str) -> Choice? {
-    match text.cut_last('=') {
-      (file, some(kind)) => Choice { file, framing: try Framing.from_name(kind) }
-      (kind, none) => Choice { file: none, framing: try Framing.from_name(kind) }
-    }
+pub fn Choice.read(text: Str) -> Choice? {
+  match text.cut_last('=') {
+    (file, some(kind)) => Choice { file, framing: try Framing.from_name(kind) }
+    (kind, none) => Choice { file: none, framing: try Framing.from_name(kind) }
   }
 }
 

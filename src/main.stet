@@ -1,6 +1,7 @@
 // The command line, the files and the exit codes.
 import cli
 import io
+import shlex
 import system
 import ./counted
 import ./framing { Choice, Framing }
@@ -23,7 +24,7 @@ data Normalize {
   files: List<cli.FileOrDash>,  // the streams, or else standard input
   out: cli.FileOrDash?,         // where to write, in place of standard output
   limit: pieces.Limit = 1024,   // the most bytes in a frame, with its count
-  framing: List<Choice>,        // counted or newline, for one stream or for all
+  framing: List<cli.AnyText>,   // counted or newline, for one stream or for all
 }
 
 data Rejoin {
@@ -33,7 +34,7 @@ data Rejoin {
 
 data Inspect {
   files: List<cli.FileOrDash>,  // the streams, or else standard input
-  framing: List<Choice>,        // counted or newline, for one stream or for all
+  framing: List<cli.AnyText>,   // counted or newline, for one stream or for all
 }
 
 Command is cli.Cli
@@ -90,14 +91,22 @@ fn Stream.each_message<E>(edit self, edit exit_code: u8, handle: fn([u8]) fails 
   report_damage(@input.name, damage, edit exit_code)
 }
 
-// Settles every input's framing first, so that nothing is written while a choice is open.
-fn settle_framings(inputs: [Input], choices: [Choice]) -> List<Stream> {
-  for choice in choices {
-    if choice.file is some(file) and not inputs.any(input => input.name == file) {
-      fail Misuse { message: "--framing names {file}, which isn't one of the inputs" }
-    }
+// The option takes any text, since a choice for standard input begins with a dash: `-=counted`.
+fn read_choice(value: cli.AnyText, inputs: [Input]) -> Choice {
+  choice = Choice.read(value.text()) else fail Misuse {
+    message: "--framing must be counted, newline, FILE=counted or FILE=newline (see --help)",
   }
 
+  if choice.file is some(file) and not inputs.any(input => input.name == file) {
+    fail Misuse { message: "--framing names {file}, which isn't one of the inputs" }
+  }
+
+  choice
+}
+
+// Settles every input's framing first, so that nothing is written while a choice is open.
+fn settle_framings(inputs: [Input], values: [cli.AnyText]) -> List<Stream> {
+  choices = values.map(value => read_choice(value, inputs))
   var settled = List<Stream>()
   for input in inputs {
     var reader = io.reader_or_stdin(input.path)
@@ -117,8 +126,19 @@ fn detect_or_ask(name: Str, edit reader: io.Reader) -> Framing? {
   if evidence.verdict() is some(detected) { return detected }
 
   warn("{name} fits both framings: its opening is {evidence.readings()}")
-  warn("choose with --framing {name}=counted or --framing {name}=newline")
+  warn("choose with {advice(name, :counted)} or {advice(name, :newline)}")
   none
+}
+
+// The option that chooses a stream's framing, spelled so that it can be pasted into a shell.
+fn advice(name: Str, kind: Framing) -> Text {
+  bytes = system.raw_name_bytes(name)
+  if listing.printable(bytes) == name and not name.has('\t') {
+    return "--framing {shlex.quote(name)}={kind.name}"
+  }
+
+  escaped = bytes.map(byte => "\\{Int(byte).to_radix(8, 3)}").join("")
+  "--framing \"$(printf '{escaped}={kind.name}')\""
 }
 
 fn report_damage(name: Str, damage: streams.Damage?, edit exit_code: u8) {

@@ -97,6 +97,29 @@ test "a stream that fits both framings needs a choice before anything is written
   })
 }
 
+test "the choice that's advised can be followed, whatever the stream is called" with scenarios {
+  name = each("-", "both", "-x", "two words", "it's", "a=b")
+  both = "12 <13>f\n<13>g\n"
+  with_tool(() => {
+    write_file(name, both)
+    operand = "-- {shlex.quote(name)}"
+    advice = run_command("normalize {operand}", input: both).stderr.lines()[1]
+    (_, some(options)) = advice.cut_text("choose with ") else panic("it advises")
+    (as_counted, some(as_lines)) = options.cut_text(" or ") else panic("it gives two choices")
+    expect run_command("normalize {as_counted} {operand}", input: both) == printed(both)
+    expect run_command("normalize {as_lines} {operand}", input: both)
+      == printed("8 12 <13>f5 <13>g")
+    expect run_command("inspect {as_counted} {operand}", input: both).exit_code == 0
+  })
+}
+
+test "a choice that's misspelled or forgotten is refused" with scenarios {
+  with_tool(() => {
+    expect run_command("normalize lines --framing {each("lines", "-=", "-o out")}")
+      == refused("--framing must be counted, newline, FILE=counted or FILE=newline (see --help)")
+  })
+}
+
 test "continuation lines are attached, but never to another stream's message" with scenarios {
   with_tool(() => {
     expect run_command("normalize lines -", input: "\tat x\n<11>y\r\n\tat z\r\n")

@@ -18,6 +18,7 @@
 5. When a stream fits both framings, I'm asked, and nothing is written until I've chosen.
 6. A line is never attached to another stream's message, or against what its header says.
 7. No log text is lost unless I'm told.
+8. A piece's header reads as its message's own, or if that can't be repeated, as just its priority.
 
 ## Other rules
 - Streams are written one after another, as they were named, and each one's messages in the order
@@ -34,7 +35,9 @@
 - After a wrong count, the rest of that stream is left out, since a guess could split a message. So is
   a last message that's cut short. Both are reported with their byte offset, counted from 0.
 - Bytes that aren't UTF-8 pass through unchanged. `inspect` shows them, and control characters, in hex.
-- If a header would leave a piece less than an eighth of its space, or holds `[piece `, only the
+- If a marker right after the header would change how that's read, each piece also repeats the text
+  up to and including its first character that isn't visible ASCII. That's usually just a newline.
+- If what's repeated would leave a piece less than an eighth of its space, or holds `[piece `, only the
   priority is repeated, and the rest of the header is divided with the text.
 - A message that already looks like a piece is wrapped in another, so it comes back as it was. A
   stream that's normalized twice has to be rejoined twice. No line is attached to a counted piece,

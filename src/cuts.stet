@@ -10,6 +10,11 @@ pub spec fn cuts_character(text: [u8], at: Int) -> Bool {
   }
 }
 
+// Returns the place after the character at `at`, or after the byte there if it isn't UTF-8.
+pub fn after_character(text: [u8], at: Size) -> Size {
+  if text.decode_char(at) is some((_, size)) { at + size } else { min(at + 1, text.size) }
+}
+
 // Returns the last place, up to `end`, where the text can be cut.
 fn last_cut(text: [u8], end: Size) -> Size {
   require widest_character <= end < text.size

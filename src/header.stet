@@ -39,6 +39,13 @@ pub fn read_priority(message: [u8]) -> (Priority, [u8])? {
   (priority, try inside[end..].strip_prefix(">"))
 }
 
+// Returns where the word that begins at `at` ends, if it's read as a header's field would be.
+pub fn word_end(message: [u8], at: Size) -> Size {
+  require at <= message.size
+
+  message.skip(at, visible)
+}
+
 // A BSD timestamp has no year, so it's placed in a leap year. It's only good for comparing.
 pub fn moment(timestamp: [u8]) -> Moment? {
   if not is_bsd_timestamp(timestamp) { return time.parse(timestamp) }

@@ -8,7 +8,7 @@ import codec
 import crc
 import ./counted
 import ./cuts
-import ./header
+import ./header { Header }
 
 const digits = ascii_set("0123456789")
 const marker_start = "[piece "
@@ -86,21 +86,33 @@ fn divide(message: [u8], checksum: [u8], limit: Limit) -> List<Piece> {
   divided
 }
 
-// The lead is the header, or failing that just the priority. It has to leave an eighth of the space
-// for text, or a long header would be repeated for every few bytes. It can't hold a marker's start,
-// since the first of those is the one that's read.
+// The lead is the header, or failing that just the priority. If no space ends the header, a marker
+// would be read as more of it, so the lead goes on to whatever ends it in the message.
 fn lead_size(message: [u8], space: Int) -> Size {
   claim result <= message.size and (result == 0 or result + cuts.widest_character <= space)
   claim not message[..result].contains(marker_start)
 
-  if header.parse(message) is some(parsed) and header.read_priority(message) is some((_, rest)) {
-    for size in [message.size - parsed.text.size, message.size - rest.size] {
-      leaves_room = space - size >= max(space / 8, cuts.widest_character)
-      if leaves_room and not message[..size].contains(marker_start) { return size }
-    }
+  own = header.parse(message) else return 0
+  header_size = message.size - own.text.size
+  for size in [header_size, cuts.after_character(message, header.word_end(message, header_size))] {
+    if can_lead(message[..size], space) and keeps_header(message[..size], own) { return size }
   }
 
-  0
+  (_, rest) = header.read_priority(message) else return 0
+  priority_size = message.size - rest.size
+  if can_lead(message[..priority_size], space) { priority_size } else { 0 }
+}
+
+// A lead has to leave an eighth of the space for text, or a long header would be repeated for every
+// few bytes. It can't hold a marker's start, since the first of those is the one that's read.
+fn can_lead(lead: [u8], space: Int) -> Bool {
+  space - lead.size >= max(space / 8, cuts.widest_character) and not lead.contains(marker_start)
+}
+
+// Whether a piece with this lead is read as having the message's own header.
+fn keeps_header(lead: [u8], own: Header) -> Bool {
+  opening = concat([lead, marker_start])
+  header.parse(opening) is some(found) and Header { ..found, text: own.text } == own
 }
 
 fn digit_count(number: Int) -> Int {

@@ -1,3 +1,5 @@
+import ./listing
+
 fn sent(message: Str, limit: Limit) -> List<Text> {
   frames(message, limit)
     .map(frame => frame.utf8() else panic("a character was cut"))
@@ -17,6 +19,68 @@ test "each piece repeats the header" {
     "59 <11>Jan  6 07:14:29 web app: [piece 3/4 366d5d17] €€€",
     "59 <11>Jan  6 07:14:29 web app: [piece 4/4 366d5d17] €€€",
   ]
+}
+
+// The header that a receiver finds in each frame.
+fn headers_received(message: [u8], limit: Limit) -> List<Text> {
+  frames(message, limit).map(frame => {
+    :whole(body, _) = counted.read_frame(frame) else panic("a frame is whole")
+    header_shown(body)
+  })
+}
+
+fn header_shown(message: [u8]) -> Text { listing.entry(message).lines()[0] }
+
+test "a header with no space after it doesn't run into the marker" {
+  message = "<11>1 2027-01-06T07:14:29Z web app 7 - -" + "\nno header here".repeat(8)
+  expect headers_received(message, 128)
+    == List.filled(3, "user.err  time=2027-01-06T07:14:29Z  host=web  app=app  process=7")
+  expect sent(message, 128)[1].contains(" 7 - -\n[piece 2/3 ")
+}
+
+table Start | text: Str {
+  priority  | "<11>"
+  bsd_time  | "<11>Jan  6 07:14:29"
+  bsd_host  | "<11>Jan  6 07:14:29 web"
+  bsd_app   | "<11>Jan  6 07:14:29 web app"
+  iso_time  | "<11>2027-01-06T07:14:29Z"
+  app       | "<11>app"
+  rfc5424   | "<11>1 2027-01-06T07:14:29Z web app 7 - "
+}
+
+table Next | text: Str {
+  nothing  | ""
+  space    | " "
+  newline  | "\n"
+  tab      | "\t"
+  wide     | "é"
+  mark     | "\u{feff}"
+  word     | "a"
+  colon    | ":"
+  dash     | "-"
+  process  | "[7]"
+  open     | "[x k=\""
+}
+
+test "each piece's header reads as the message's own, however that ends" {
+  start = each(Start.all).text + each(Next.all).text
+  for second in Next.all {
+    for third in Next.all {
+      message = start + second.text + third.text + ". text".repeat(30)
+      expect headers_received(message, 128).all(found => found == header_shown(message))
+    }
+  }
+}
+
+test "a piece that can't repeat the header has just its priority" (
+  start: Start,
+  rest: [Next],
+  extra: u8,
+) {
+  message = start.text + rest.map(next => next.text).join("") + "x".repeat(400)
+  own = header_shown(message)
+  expect headers_received(message, 64 + Int(extra))
+    .all(found => found == own or found == "user.err")
 }
 
 test "a header that leaves no room is divided too, behind its priority" {

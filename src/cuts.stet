@@ -12,6 +12,9 @@ pub spec fn cuts_character(text: [u8], at: Int) -> Bool {
 
 // Returns the place after the character at `at`, or after the byte there if it isn't UTF-8.
 pub fn after_character(text: [u8], at: Size) -> Size {
+  claim result <= text.size
+  claim if not cuts_character(text, at) { not cuts_character(text, result) }
+
   if text.decode_char(at) is some((_, size)) { at + size } else { min(at + 1, text.size) }
 }
 

@@ -14,3 +14,8 @@ test "any text comes back from its parts" (text: Text, extra: u8) {
   expect found.all(part => part.utf8() is not none)
   expect found.flat_map(part => part) == text.bytes
 }
+
+test "a character is stepped over whole, and any other byte by itself" {
+  expect [0, 1, 5].map(at => after_character("a😀", at)) == [1, 5, 5]
+  expect after_character([0xf0, 0x9f, 'a'], 0) == 1
+}

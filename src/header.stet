@@ -1,5 +1,6 @@
 // Syslog headers: those of RFC 5424, and the looser BSD ones of RFC 3164.
 import time
+import ./cuts
 
 const digits = ascii_set("0123456789")
 const visible = ascii_set_where(c => c is '!'..='~')
@@ -21,9 +22,17 @@ pub data Header {
   text: [u8],  // the rest of the message
 }
 
+// Whether `rest` is an end of `bytes`, and doesn't begin inside a character.
+pub spec fn is_clean_end(rest: [u8], bytes: [u8]) -> Bool {
+  bytes.ends_with(rest) and not cuts.cuts_character(bytes, bytes.size - rest.size)
+}
+
 // Returns none unless the message begins with a priority, such as <13>. Whatever follows that and
 // isn't recognized is the message's text.
 pub fn parse(message: [u8]) -> Header? {
+  claim (result is not none) == is_present(message)
+  claim if result is some(header) { is_clean_end(header.text, message) }
+
   (priority, rest) = try read_priority(message)
   parse_rfc5424(priority, rest) else parse_bsd(priority, rest)
 }
@@ -32,6 +41,8 @@ pub fn is_present(message: [u8]) -> Bool { read_priority(message) is not none }
 
 // Returns the priority, and what follows it.
 pub fn read_priority(message: [u8]) -> (Priority, [u8])? {
+  claim if result is some((_, rest)) { is_clean_end(rest, message) }
+
   inside = try message.strip_prefix("<")
   end = inside.skip(0, digits)
   if end > 3 { return none }
@@ -42,6 +53,7 @@ pub fn read_priority(message: [u8]) -> (Priority, [u8])? {
 // Returns where the word that begins at `at` ends, if it's read as a header's field would be.
 pub fn word_end(message: [u8], at: Size) -> Size {
   require at <= message.size
+  claim if not cuts.cuts_character(message, at) { not cuts.cuts_character(message, result) }
 
   message.skip(at, visible)
 }
@@ -56,6 +68,8 @@ pub fn moment(timestamp: [u8]) -> Moment? {
 
 // 1 TIMESTAMP HOST APP PROCESS MESSAGE-ID STRUCTURED-DATA TEXT
 fn parse_rfc5424(priority: Priority, after_priority: [u8]) -> Header? {
+  claim if result is some(header) { is_clean_end(header.text, after_priority) }
+
   (timestamp, after_timestamp) = try read_field(try after_priority.strip_prefix("1 "))
   if not timestamp.is_empty() and time.parse(timestamp) is none { return none }
   (host, after_host) = try read_field(after_timestamp)
@@ -75,6 +89,8 @@ fn parse_rfc5424(priority: Priority, after_priority: [u8]) -> Header? {
 
 // Returns a word, and what follows the space after it.
 fn read_field(bytes: [u8]) -> ([u8], [u8])? {
+  claim if result is some((_, rest)) { is_clean_end(rest, bytes) }
+
   end = bytes.skip(0, visible)
   if end == 0 { return none }
   (without_nil(bytes[..end]), try bytes[end..].strip_prefix(" "))
@@ -109,6 +125,8 @@ fn structured_data_size(bytes: [u8]) -> Size? {
 // TIMESTAMP HOST APP[PROCESS]: TEXT, where any part may be missing. A host needs a timestamp before
 // it, or it couldn't be told from the text's first word.
 fn parse_bsd(priority: Priority, after_priority: [u8]) -> Header {
+  claim is_clean_end(result.text, after_priority)
+
   var header = Header { priority, text: after_priority }
   if read_bsd_timestamp(header.text) is some((timestamp, after_timestamp)) {
     header = Header { ..header, timestamp, text: after_timestamp }
@@ -123,6 +141,8 @@ fn parse_bsd(priority: Priority, after_priority: [u8]) -> Header {
 
 // Many senders put an RFC 3339 timestamp in a BSD header, so this accepts both.
 fn read_bsd_timestamp(bytes: [u8]) -> ([u8], [u8])? {
+  claim if result is some((_, rest)) { is_clean_end(rest, bytes) }
+
   is_bsd = is_bsd_timestamp(bytes.first_items(bsd_timestamp_size))
   end = if is_bsd { bsd_timestamp_size } else { bytes.skip(0, visible) }
   if not is_bsd and time.parse(bytes[..end]) is none { return none }
@@ -147,6 +167,8 @@ fn is_bsd_timestamp(bytes: [u8]) -> Bool {
 
 // Reads `app: ` or `app[process]: `, and returns those two and the text after them.
 fn read_tag(bytes: [u8]) -> ([u8], [u8], [u8])? {
+  claim if result is some((_, _, rest)) { is_clean_end(rest, bytes) }
+
   app = bytes[..bytes.skip(0, tag_bytes)]
   if app.is_empty() { return none }
 

@@ -66,6 +66,7 @@ fn divide(message: [u8], checksum: [u8], limit: Limit) -> List<Piece> {
   }
 
   claim every piece in result { is_well_formed(piece) }
+  claim keeps_characters(result, message)
   claim every piece in result { decimal(limit).size + 1 + spelling(piece).size <= limit }
 
   // No count is longer than the limit is, and there are no more pieces than bytes.
@@ -91,6 +92,7 @@ fn divide(message: [u8], checksum: [u8], limit: Limit) -> List<Piece> {
 fn lead_size(message: [u8], space: Int) -> Size {
   claim result <= message.size and (result == 0 or result + cuts.widest_character <= space)
   claim not message[..result].contains(marker_start)
+  claim not cuts.cuts_character(message, result)
 
   own = header.parse(message) else return 0
   header_size = message.size - own.text.size
@@ -140,6 +142,13 @@ spec fn spelling(piece: Piece) -> [u8] {
     + piece.checksum
     + "] ".bytes
     + piece.text
+}
+
+// Whether the lead, and each piece's text, end between two of the message's characters.
+spec fn keeps_characters(divided: [Piece], message: [u8]) -> Bool {
+  every at, piece in divided {
+    not cuts.cuts_character(message, piece.lead.size + divided[..at].sum(each => each.text.size))
+  }
 }
 
 spec fn is_well_formed(piece: Piece) -> Bool {

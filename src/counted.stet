@@ -9,8 +9,10 @@ pub type Front =
   | cut_short(arrived: [u8])  // The bytes end inside the frame, after this much of its message.
   | no_count
 
+pub spec fn with_count(message: [u8]) -> [u8] { decimal(message.size) + [' '] + message }
+
 pub fn frame(message: [u8]) -> List<u8> {
-  claim result == decimal(message.size) + [' '] + message
+  claim result == with_count(message)
 
   var framed = List<u8>()
   framed.extend_number(message.size, 10)
@@ -44,7 +46,11 @@ pub fn gap_size(bytes: [u8]) -> Size {
 
 // A counted message is read whole, whatever it holds and whatever follows it.
 pub proof fn is_read_whole(bytes: [u8], message: [u8], rest: [u8]) {
-  require message.size > 0, bytes == decimal(message.size) + [' '] + message + rest
+  require message.size > 0, bytes == with_count(message) + rest
 
   claim read_frame(bytes) is :whole(found, after) and found == message and after == rest
+}
+
+pub proof fn count_is_utf8(message: [u8]) {
+  claim if is_utf8(message) { is_utf8(with_count(message)) }
 }

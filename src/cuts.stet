@@ -46,6 +46,21 @@ proof fn has_no_long_run(text: [u8], end: Int) {
   }
 }
 
+// Valid UTF-8 that's cut between two characters is valid on both sides.
+pub proof fn stays_utf8(text: [u8], at: Int) {
+  require 0 <= at <= text.size, not cuts_character(text, at)
+  decreases text.size
+  claim if is_utf8(text) { is_utf8(text[..at]) and is_utf8(text[at..]) }
+
+  if is_utf8(text) and 0 < at < text.size {
+    utf8_rest(text)
+    width = utf8_width(text[0])
+    stays_utf8(text[width..], at - width)
+    prove not is_continuation_byte(text, at)
+    utf8_part(text, 0, at)
+  }
+}
+
 // Returns parts of at most `room` bytes. An empty text has one, which is empty.
 pub fn parts(text: [u8], room: Int) -> List<[u8]> {
   require room >= widest_character

@@ -30,7 +30,7 @@ pub data Piece {
 }
 
 pub fn checksum_of(message: [u8]) -> List<u8> {
-  claim result.size == checksum_size
+  claim result.size == checksum_size and is_utf8(result)
 
   codec.hex(crc.crc32(0, message).be_bytes()).into_bytes()
 }
@@ -39,39 +39,59 @@ pub fn checksum_of(message: [u8]) -> List<u8> {
 pub fn frames(message: [u8], limit: Limit) -> List<List<u8>> {
   claim every frame in result { frame.size <= limit }
 
+  // The frames are exactly the message, if that can go whole, and otherwise exactly its pieces.
+  claim if counted.with_count(message).size <= limit and read(message) is none {
+    result.size == 1 and result[0] == counted.with_count(message)
+  } else {
+    divided = divide(message, checksum_of(message), limit)
+    is_division(divided, message, checksum_of(message))
+      and keeps_characters(divided, message)
+      and are_frames_of(result, divided)
+  }
+
+  // A receiver that decodes each frame by itself never finds a broken character.
+  claim if is_utf8(message) {
+    every frame in result { is_utf8(frame) }
+  }
+
   // A message that would be mistaken for a piece is wrapped in one, so that it comes back as it is.
   if message.size + digit_count(message.size) < limit and read(message) is none {
+    proof counted.count_is_utf8(message)
     return [counted.frame(message)]
   }
 
   checksum = checksum_of(message)
+  divided = divide(message, checksum, limit)
   var framed = List<List<u8>>()
-  for piece in divide(message, checksum, limit) {
+  for at, piece in divided {
+    invariant are_frames_of(framed, divided[..at])
+    invariant if is_utf8(message) {
+      every frame in framed { is_utf8(frame) }
+    }
+
     bytes = piece.bytes()
     proof has_fewer_digits(bytes.size, limit)
+    proof spelling_is_utf8(piece)
+    proof counted.count_is_utf8(bytes)
     framed.push(counted.frame(bytes))
   }
 
   framed
 }
 
-fn divide(message: [u8], checksum: [u8], limit: Limit) -> List<Piece> {
+pub fn divide(message: [u8], checksum: [u8], limit: Limit) -> List<Piece> {
   require checksum.size == checksum_size
-  claim result.size >= 1 and result[0].lead + result.flat_map(piece => piece.text) == message
-  claim every at, piece in result {
-    piece.number == at + 1
-      and piece.total == result.size
-      and piece.lead == result[0].lead
-      and piece.checksum == checksum
-  }
-
-  claim every piece in result { is_well_formed(piece) }
+  claim is_division(result, message, checksum)
   claim keeps_characters(result, message)
   claim every piece in result { decimal(limit).size + 1 + spelling(piece).size <= limit }
+  claim if is_utf8(message) {
+    every piece in result { is_utf8(piece.lead) and is_utf8(piece.text) }
+  }
 
   // No count is longer than the limit is, and there are no more pieces than bytes.
   space = limit - digit_count(limit) - 1 - marker_size - 2 * digit_count(max(message.size, 1))
   lead = message[..lead_size(message, space)]
+  proof cuts.stays_utf8(message, lead.size)
   texts = cuts.parts(message[lead.size..], space - lead.size)
   divided = List.filled_by(texts.size, at => {
     Piece { lead, number: at + 1, total: texts.size, checksum, text: texts[at] }
@@ -132,7 +152,7 @@ proof fn has_fewer_digits(smaller: Int, larger: Int) {
   if smaller >= 10 { has_fewer_digits(smaller / 10, larger / 10) }
 }
 
-spec fn spelling(piece: Piece) -> [u8] {
+pub spec fn spelling(piece: Piece) -> [u8] {
   piece.lead
     + marker_start.bytes
     + signed_decimal(piece.number)
@@ -144,14 +164,38 @@ spec fn spelling(piece: Piece) -> [u8] {
     + piece.text
 }
 
+proof fn spelling_is_utf8(piece: Piece) {
+  claim if is_utf8(piece.lead) and is_utf8(piece.checksum) and is_utf8(piece.text) {
+    is_utf8(spelling(piece))
+  }
+}
+
+// Whether these are all of a message's pieces, in order.
+pub spec fn is_division(divided: [Piece], message: [u8], checksum: [u8]) -> Bool {
+  divided.size >= 1
+    and divided[0].lead + divided.flat_map(piece => piece.text) == message
+    and every at, piece in divided {
+      is_well_formed(piece)
+        and piece.number == at + 1
+        and piece.total == divided.size
+        and piece.lead == divided[0].lead
+        and piece.checksum == checksum
+    }
+}
+
+pub spec fn are_frames_of(framed: [List<u8>], divided: [Piece]) -> Bool {
+  framed.size == divided.size
+    and every at, piece in divided { framed[at] == counted.with_count(spelling(piece)) }
+}
+
 // Whether the lead, and each piece's text, end between two of the message's characters.
-spec fn keeps_characters(divided: [Piece], message: [u8]) -> Bool {
+pub spec fn keeps_characters(divided: [Piece], message: [u8]) -> Bool {
   every at, piece in divided {
     not cuts.cuts_character(message, piece.lead.size + divided[..at].sum(each => each.text.size))
   }
 }
 
-spec fn is_well_formed(piece: Piece) -> Bool {
+pub spec fn is_well_formed(piece: Piece) -> Bool {
   not piece.lead.contains(marker_start)
     and 1 <= piece.number <= piece.total
     and piece.checksum.size == checksum_size

@@ -209,6 +209,8 @@ fn Piece.bytes(self) -> List<u8> {
 
 // Returns none if the message isn't a piece.
 pub fn read(message: [u8]) -> Piece? {
+  claim if result is some(piece) { 1 <= piece.number <= piece.total }
+
   start = try message.find_bytes(marker_start)
   (number, after_number) = try read_number(message[start + marker_start.size..], '/')
   (total, rest) = try read_number(after_number, ' ')

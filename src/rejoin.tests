@@ -82,3 +82,12 @@ test "forged pieces do no harm" {
   (messages, problems) = rejoined([piece])
   expect messages == [piece] and problems.size == 1
 }
+
+test "the proofs' conditions hold of real pieces" {
+  expect round_trip([long, copy "a".bytes, long], 64) == ([long, copy "a".bytes, long], [])
+
+  (own, others) = (received(long), received(long + long))
+  arrivals = [own[2], others[0], own[0], copy "plain".bytes, own[1]]
+  checksum = pieces.checksum_of(long)
+  expect among_others(arrivals, long, pieces.divide(long, checksum, 64), [2, 4, 0]) == [long]
+}

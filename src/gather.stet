@@ -1,4 +1,6 @@
 // Attaches continuation lines to the messages that own them, within one stream.
+part proofs/gather
+
 import ./header { Header }
 
 // How many messages are held back in case more of their lines arrive. This bounds the memory used.
@@ -16,6 +18,28 @@ pub type Gatherer {
 }
 
 pub fn Gatherer.new() -> Gatherer { Gatherer {} }
+
+spec fn Gatherer.messages(self) -> [List<u8>] { @waiting.items().map(owner => owner.message) }
+
+// What follows a line's header, or all of it if it has none.
+spec fn text_of(line: [u8]) -> [u8] {
+  claim line.ends_with(result)
+
+  if header.parse(line) is some(parsed) { parsed.text } else { line }
+}
+
+// Whether the only change is that a line began the message at `at`, or that its text was added
+// there.
+spec fn takes_in(was: [List<u8>], now: [List<u8>], line: [u8], at: Int) -> Bool {
+  0 <= at <= was.size
+    and now.size == max(was.size, at + 1)
+    and (every other in 0..was.size { other == at or now[other] == was[other] })
+    and if at == was.size {
+      now[at] == line
+    } else {
+      now[at] == was[at] + text_of(line) or now[at] == was[at] + ['\n'] + text_of(line)
+    }
+}
 
 type Owner {
   message: List<u8>,
@@ -70,6 +94,15 @@ pub fn Gatherer.finish<E>(take self, emit: fn([u8]) fails E) {
 }
 
 fn Gatherer.add_bare(edit self, line: [u8]) {
+  proved require header.parse(line) is none
+  claim if @current is some(number) {
+    takes_in((old self).messages(), @messages(), line, number - @emitted)
+  } else {
+    line.is_empty() and @messages() == (old self).messages()
+  }
+
+  claim @emitted == old @emitted
+
   if @current is some(number) {
     // Until a stream has had a header, only a stack trace's own shape shows what belongs together.
     edit owner = @waiting[number - @emitted]
@@ -84,6 +117,11 @@ fn Gatherer.add_bare(edit self, line: [u8]) {
 }
 
 fn Gatherer.add_with_header(edit self, line: [u8], parsed: Header) {
+  proved require header.parse(line) == parsed
+  claim @current is some(number)
+    and takes_in((old self).messages(), @messages(), line, number - @emitted)
+  claim @emitted == old @emitted
+
   sender = sender_of(parsed)
   if sender is some(key) and @latest.get(key) is some(number) {
     edit owner = @waiting[number - @emitted]

@@ -124,3 +124,11 @@ test "matches a model that knows who sent each line" (sent: [Sent]) {
 
   expect gathered_texts(lines) == model.map(((_, message)) => message)
 }
+
+test "the proof's stream is gathered as any other, and a lone message stays apart" {
+  lines = ["", "<11>a: boom", "<11>b: bang", "<11>a: \tat a", "alone", "\tat b", "<11>a: \tat c"]
+  (messages, _) =
+    gather_all(lines.map(line => Line { bytes: line.bytes, is_alone: line == "alone" }))
+  expect messages.map(message => message.utf8_lossy())
+    == ["<11>a: boom\n\tat a", "<11>b: bang", "alone", "\tat b", "<11>a: \tat c"]
+}

@@ -16,6 +16,9 @@ pub type Gatherer {
   current: Int? = none,                // the message that got the previous line
   latest: Map<List<u8>, Int> = Map(),  // each sender's latest waiting message
 }
+  claim every key, number in @latest {
+    0 <= number - @emitted < @waiting.size and @waiting.items()[number - @emitted].sender == key
+  }
 
 pub fn Gatherer.new() -> Gatherer { Gatherer {} }
 
@@ -50,13 +53,19 @@ type Owner {
   ends_its_line: Bool,
   // A Python traceback ends with one line that isn't indented.
   is_in_traceback: Bool,
+  first_line: ProofOnly<List<u8>>,
 }
+  claim @first_line.is_prefix_of(@message)
+  claim if @sender is some(key) {
+    header.parse(@first_line) is some(first) and key == key_of(first)
+  }
 
 fn Owner.new(line: [u8]) -> Owner {
   Owner {
     message: line,
     ends_its_line: line.ends_with("\n"),
     is_in_traceback: begins_traceback(line),
+    first_line: proof_only(line),
   }
 }
 
@@ -122,10 +131,21 @@ fn Gatherer.add_with_header(edit self, line: [u8], parsed: Header) {
     and takes_in((old self).messages(), @messages(), line, number - @emitted)
   claim @emitted == old @emitted
 
+  // The line only joins a message that began with the same header, timestamp aside.
+  claim if @waiting.size == old @waiting.size {
+    @current is some(number)
+      and header.parse(@waiting.items()[number - @emitted].first_line) is some(first)
+      and is_same_sender(first, parsed)
+  }
+
   sender = sender_of(parsed)
   if sender is some(key) and @latest.get(key) is some(number) {
     edit owner = @waiting[number - @emitted]
     if owner.is_continued_by(parsed) {
+      prove if header.parse(owner.first_line) is some(first) { is_same_sender(first, parsed) } by {
+        if header.parse(owner.first_line) is some(first) { keys_differ(first, parsed) }
+      }
+
       owner.attach(parsed.text)
       owner.timestamp = parsed.timestamp
       @current = number
@@ -153,6 +173,8 @@ fn Gatherer.emit_first<E>(edit self, emit: fn([u8]) fails E) {
 // All of a header but its timestamp, since that's all that attaching a line may drop. Returns none
 // if the header doesn't say who sent it.
 fn sender_of(line: Header) -> List<u8>? {
+  claim if result is some(key) { key == key_of(line) }
+
   if line.host.is_empty() and line.app.is_empty() { return none }
 
   var key: List<u8> = [u8(line.priority)]
@@ -162,6 +184,20 @@ fn sender_of(line: Header) -> List<u8>? {
   }
 
   key
+}
+
+spec fn key_of(line: Header) -> [u8] {
+  rest = line.process + [' '] + (line.message_id + [' '] + (line.structured_data + [' ']))
+  [u8(line.priority)] + (line.host + [' '] + (line.app + [' '] + rest))
+}
+
+spec fn is_same_sender(one: Header, other: Header) -> Bool {
+  one.priority == other.priority
+    and one.host == other.host
+    and one.app == other.app
+    and one.process == other.process
+    and one.message_id == other.message_id
+    and one.structured_data == other.structured_data
 }
 
 fn are_close(earlier: [u8], later: [u8]) -> Bool {

@@ -27,11 +27,35 @@ pub spec fn is_clean_end(rest: [u8], bytes: [u8]) -> Bool {
   bytes.ends_with(rest) and not cuts.cuts_character(bytes, bytes.size - rest.size)
 }
 
+pub spec fn has_single_words(header: Header) -> Bool {
+  not (header.host.has(' ')
+    or header.app.has(' ')
+    or header.process.has(' ')
+    or header.message_id.has(' '))
+}
+
+spec fn size_of_parts(header: Header) -> Int {
+  header.timestamp.size
+    + header.host.size
+    + header.app.size
+    + header.process.size
+    + header.message_id.size
+    + header.structured_data.size
+    + header.text.size
+}
+
 // Returns none unless the message begins with a priority, such as <13>. Whatever follows that and
 // isn't recognized is the message's text.
 pub fn parse(message: [u8]) -> Header? {
   claim (result is not none) == is_present(message)
-  claim if result is some(header) { is_clean_end(header.text, message) }
+  claim if result is some(header) {
+    is_clean_end(header.text, message) and has_single_words(header)
+  }
+
+  // No more is left out of the fields and the text than the punctuation of the emptiest header.
+  claim if result is some(header) {
+    message.size - size_of_parts(header) <= "<191>1 - - - - - - \u{feff}".size
+  }
 
   (priority, rest) = try read_priority(message)
   parse_rfc5424(priority, rest) else parse_bsd(priority, rest)

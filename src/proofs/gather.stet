@@ -162,3 +162,31 @@ proof fn keeps_place(
   require is_placed(was, now, line, place) and has_text(was, other, earlier)
   claim has_text(now, other, earlier) and is_before(earlier, place, text_of(line.bytes).size)
 }
+
+// Two senders never share a key, since a space ends each word in it.
+proof fn keys_differ(one: Header, other: Header) {
+  require header.has_single_words(one), header.has_single_words(other), key_of(one) == key_of(other)
+  claim is_same_sender(one, other)
+
+  a4 = one.structured_data + [' ']
+  b4 = other.structured_data + [' ']
+  a3 = one.message_id + [' '] + a4
+  b3 = other.message_id + [' '] + b4
+  a2 = one.process + [' '] + a3
+  b2 = other.process + [' '] + b3
+  a1 = one.app + [' '] + a2
+  b1 = other.app + [' '] + b2
+  prove key_of(one)[1..] == one.host + [' '] + a1 and key_of(other)[1..] == other.host + [' '] + b1
+  same_word(one.host, a1, other.host, b1)
+  same_word(one.app, a2, other.app, b2)
+  same_word(one.process, a3, other.process, b3)
+  same_word(one.message_id, a4, other.message_id, b4)
+}
+
+proof fn same_word(word: [u8], rest: [u8], other: [u8], other_rest: [u8]) {
+  require not word.has(' '), not other.has(' '), word + [' '] + rest == other + [' '] + other_rest
+  claim word == other and rest == other_rest
+
+  prove (word + [' '] + rest)[word.size] == ' ' and (other + [' '] + other_rest)[other.size] == ' '
+  prove word.size == other.size
+}

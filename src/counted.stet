@@ -51,6 +51,23 @@ pub proof fn is_read_whole(bytes: [u8], message: [u8], rest: [u8]) {
   claim read_frame(bytes) is :whole(found, after) and found == message and after == rest
 }
 
+// A frame that has only partly arrived is never taken for a whole one, or for damage.
+pub proof fn is_cut_short(bytes: [u8], message: [u8]) {
+  require 0 < message.size <= Int.max_value(), bytes.is_prefix_of(with_count(message))
+  require 0 < bytes.size < with_count(message).size, bytes.size <= Size.max_items()
+  claim read_frame(bytes) is :cut_short(_)
+
+  count = decimal(message.size)
+  number_reads_back(message.size, 0)
+  if bytes.size <= count.size {
+    prove bytes == count[..bytes.size] and bytes.skip(0, digits) == bytes.size
+    valued_on(count, 10, bytes.size)
+    prove bytes[..bytes.size].parse_digits(10) is not none
+  } else {
+    number_reads_back_at(bytes, 0, message.size)
+  }
+}
+
 pub proof fn count_is_utf8(message: [u8]) {
   claim if is_utf8(message) { is_utf8(with_count(message)) }
 }

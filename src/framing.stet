@@ -1,4 +1,6 @@
 // Works out how a stream separates its messages.
+part proofs/framing
+
 import ./counted
 import ./header
 
@@ -21,8 +23,28 @@ pub data Evidence {
   line_has_header: Bool = false,
 }
 
+spec fn counted_stream(messages: [List<u8>]) -> [u8] {
+  if messages.is_empty() {
+    []
+  } else {
+    counted.with_count(messages[0]) + counted_stream(messages[1..])
+  }
+}
+
+// Whether `opening` is what a sender has written so far, if it puts a count before each message.
+spec fn opens(opening: [u8], is_all: Bool, messages: [List<u8>]) -> Bool {
+  (every message in messages { 0 < message.size <= Int.max_value() })
+    and opening.is_prefix_of(counted_stream(messages))
+    and (not is_all or opening == counted_stream(messages))
+}
+
 // `is_all` says that the stream ends where `opening` does.
 pub fn examine(opening: [u8], is_all: Bool) -> Evidence {
+  // A counted stream is recognized, whatever its messages hold and wherever the opening ends.
+  claim every messages: List<List<u8>> {
+    if not opening.is_empty() and opens(opening, is_all, messages) { result.counts_hold }
+  }
+
   var evidence = Evidence { has_newline: opening.has('\n') }
   for line in opening.split_inclusive('\n') {
     evidence.lines += 1
@@ -30,7 +52,30 @@ pub fn examine(opening: [u8], is_all: Bool) -> Evidence {
   }
 
   var rest = opening[counted.gap_size(opening)..]
+  prove every messages: List<List<u8>> {
+    if opens(opening, is_all, messages) { rest == opening }
+  } by {
+    has_no_gap(opening, is_all, messages)
+  }
+
   while not rest.is_empty() {
+    invariant every messages: List<List<u8>> {
+      if opens(opening, is_all, messages) {
+        evidence.frames <= messages.size
+          and opens(rest, is_all, messages[evidence.frames..])
+          and (evidence.frames > 0 or rest == opening)
+      }
+    }
+
+    prove every messages: List<List<u8>> {
+      if opens(opening, is_all, messages) {
+        evidence.frames < messages.size
+          and reads_on(counted.read_frame(rest), is_all, messages[evidence.frames + 1..])
+      }
+    } by {
+      reads_first(rest, is_all, messages[evidence.frames..])
+    }
+
     match counted.read_frame(rest) {
       :whole(message, after) => {
         // This looks past the message's end, since a wrong count may be too small for the header.

@@ -106,9 +106,14 @@ fn read_choice(value: cli.AnyText, inputs: [Input]) -> Choice {
 
 // Settles every input's framing first, so that nothing is written while a choice is open.
 fn settle_framings(inputs: [Input], values: [cli.AnyText]) -> List<Stream> {
+  claim if succeeds { detect_or_ask never returned none }
+
   choices = values.map(value => read_choice(value, inputs))
   var settled = List<Stream>()
-  for input in inputs {
+  for at, input in inputs {
+    invariant settled.size <= at
+    invariant if detect_or_ask returned none { settled.size < at }
+
     var reader = io.reader_or_stdin(input.path)
     kind =
       framing.chosen(choices, input.name) else detect_or_ask(input.name, edit reader) else continue
@@ -148,46 +153,80 @@ fn report_damage(name: Str, damage: streams.Damage?, edit exit_code: u8) {
 }
 
 fn normalize(options: Normalize) -> u8 {
+  // Nothing is written until every stream's framing is settled.
+  claim before io.save_or_print(_, _) { settle_framings returned _ }
+  claim never uses files except [files.read, io.save_or_print]
+  claim never uses Stdout except [io.save_or_print]
+
+  // Whatever damage leaves out, the exit code says so.
+  claim if succeeds and streams.each_frame returned some(_) { result == exit_damaged }
+
   inputs = inputs_of(options.files)
   out = output_path(options.out, inputs)
   var settled = settle_framings(inputs, options.framing)
   var exit_code = u8(0)
-  io.save_or_print(out, add => {
-    for edit stream in settled {
-      stream.each_message(edit exit_code, message => {
-        for frame in pieces.frames(message, options.limit) { add(frame) }
-      })
-    }
-  })
+  io.save_or_print(out, add => exit_code = write_frames(edit settled, options.limit, add))
+  exit_code
+}
+
+fn write_frames(
+  edit settled: List<Stream>,
+  limit: pieces.Limit,
+  add: fn([u8]) fails io.Error,
+) -> u8 {
+  claim if succeeds and streams.each_frame returned some(_) { result == exit_damaged }
+
+  var exit_code = u8(0)
+  for edit stream in settled {
+    invariant if streams.each_frame returned some(_) { exit_code == exit_damaged }
+
+    stream.each_message(edit exit_code, message => {
+      for frame in pieces.frames(message, limit) { add(frame) }
+    })
+  }
 
   exit_code
 }
 
-// The inputs share one Rejoiner, since a receiver may start a new file between two pieces.
 fn rejoin_pieces(options: Rejoin) -> u8 {
+  claim if succeeds and streams.each_frame returned some(_) { result == exit_damaged }
+
   inputs = inputs_of(options.files)
   var exit_code = u8(0)
-  io.save_or_print(output_path(options.out, inputs), add => {
-    var rejoiner = Rejoiner()
-    for input in inputs {
-      var reader = io.reader_or_stdin(input.path)
-      damage = streams.each_frame(edit reader, message => {
-        rejoiner.add(message, whole => add(counted.frame(whole)))
-      })
+  io.save_or_print(output_path(options.out, inputs), add => exit_code = write_rejoined(inputs, add))
+  exit_code
+}
 
-      report_damage(input.name, damage, edit exit_code)
-    }
+// The inputs share one Rejoiner, since a receiver may start a new file between two pieces.
+fn write_rejoined(inputs: [Input], add: fn([u8]) fails io.Error) -> u8 {
+  claim if succeeds and streams.each_frame returned some(_) { result == exit_damaged }
 
-    for problem in rejoiner.finish(piece => add(counted.frame(piece))) {
-      warn("{problem}, so it was left in pieces")
-      exit_code = exit_damaged
-    }
-  })
+  var rejoiner = Rejoiner(), exit_code = u8(0)
+  for input in inputs {
+    invariant if streams.each_frame returned some(_) { exit_code == exit_damaged }
+
+    var reader = io.reader_or_stdin(input.path)
+    damage = streams.each_frame(edit reader, message => {
+      rejoiner.add(message, whole => add(counted.frame(whole)))
+    })
+
+    report_damage(input.name, damage, edit exit_code)
+  }
+
+  for problem in rejoiner.finish(piece => add(counted.frame(piece))) {
+    invariant if streams.each_frame returned some(_) { exit_code == exit_damaged }
+
+    warn("{problem}, so it was left in pieces")
+    exit_code = exit_damaged
+  }
 
   exit_code
 }
 
 fn inspect(options: Inspect) -> u8 {
+  claim before io.with_stdout(_) { settle_framings returned _ }
+  claim never uses Stdout except [io.with_stdout]
+
   var settled = settle_framings(inputs_of(options.files), options.framing)
   var exit_code = u8(0)
   io.with_stdout(add => {

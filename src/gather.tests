@@ -71,6 +71,16 @@ test "a line stays apart if its header differs, or it isn't indented" {
   expect gathered_texts(lines) == lines
 }
 
+test "a line stays apart unless its timestamp is the same, or can be read and is close" {
+  (first, second) = ("<11>Jan 32 07:14:00 web app: boom", "<11>Jan 32 07:14:00 web app: \tat a")
+  expect gathered([first, second]).size == 1
+  expect gathered([first, "<11>Jan 32 07:14:01 web app: \tat a"]).size == 2
+  expect gathered(["<11>app: boom", "<11>Jan  6 07:14:00 app: \tat a"]).size == 2
+  expect gathered(["<11>Jan  6 07:14:00 app: boom", "<11>app: \tat a"]).size == 2
+  expect gathered_texts([from("app", "boom", second: 2), from("app", "\tat a")]).size == 1
+  expect gathered_texts([from("app", "boom", second: 3), from("app", "\tat a")]).size == 2
+}
+
 test "RFC 5424 lines are attached only if no field would be lost" {
   expect gathered(["<11>1 - h a - - [x] \u{feff}boom", "<11>1 - h a - - [x] \u{feff}\tat a"])
     == ["<11>1 - h a - - [x] \u{feff}boom\n\tat a"]

@@ -191,3 +191,93 @@ test "pieces that are normalized again aren't taken for continuation lines" with
     expect run_command("rejoin", input: twice) == printed(once)
   })
 }
+
+test "no line is attached to a counted piece, or across one" with scenarios {
+  piece = "<11>a: [piece 1/2 00000000] x"
+  input = ["<11>a: boom", piece, "\tat b", "<11>a: \tat c"].flat_map(line => counted.frame(line))
+  with_tool(() => {
+    expect run_command("rejoin", input: run_command("normalize", input: input).stdout).stdout.bytes
+      == input
+  })
+}
+
+test "the limit is 1024 unless it's given" with scenarios {
+  fitting = "<13>" + "a".repeat(1015)
+  with_tool(() => {
+    expect run_command("normalize", input: fitting) == printed("1019 {fitting}")
+    expect run_command("normalize", input: fitting + "a").stdout.contains("[piece 2/2 ")
+  })
+}
+
+test "a stream is judged by its first 64 KiB, and no more" with scenarios {
+  // These end inside their only message, which is in doubt only if the opening shows that.
+  cut_short = "99999 <13>a\n" + "b".repeat(65536 - 12)
+  with_tool(() => {
+    expect run_command("normalize", input: cut_short).exit_code == 3
+    expect run_command("normalize", input: cut_short + "b").exit_code == 1
+    expect run_command("normalize", input: cut_short + "\n<13>c").exit_code == 1
+  })
+}
+
+test "every stream in doubt is asked about at once, and inspect shows none" with scenarios {
+  with_tool(() => {
+    write_file("both", "12 <13>f\n<13>g\n")
+    expect run_command("inspect lines both -", input: "1 <13>a\n2 <13>b\n") == CommandResult {
+      exit_code: 3,
+      stderr: "logframe: both fits both framings: its opening is 1 counted message, or 2 lines\n"
+        + "logframe: choose with --framing both=counted or --framing both=newline\n"
+        + "logframe: - fits both framings: its opening is 1 counted message, and then a count that "
+        + "doesn't fit, or 2 lines\n"
+        + "logframe: choose with --framing -=counted or --framing -=newline\n",
+    }
+  })
+}
+
+test "a stream that ends anywhere keeps its whole messages, and says what's left out"
+    with scenarios {
+  (first, second) = ("10 <13>a\n\tb\nc", "12 <13>d\n5 <13>")
+  size = each(1..second.size)
+  command = each("normalize --framing counted", "rejoin", "inspect --framing counted")
+  with_tool(() => {
+    expect run_command(command, input: first + second[..size]) == CommandResult {
+      exit_code: 1,
+      stdout: run_command(command, input: first).stdout,
+      stderr: "logframe: -: the stream ends inside the message at byte 13, so that one was left out\n",
+    }
+  })
+}
+
+table Fragment | text: Str {
+  newline      | "\n"
+  line_ending  | "\r\n"
+  indent       | "\t"
+  count        | "5 "
+  priority     | "<13>"
+  marker       | "[piece 1/1 00000000] "
+  wide         | "😀€é"
+  filler       | "the quick brown fox jumps over the lazy dog"
+}
+
+test "counted messages fit the limit, and come back as they were sent" (
+  texts: [List<Fragment>],
+  extra: u8,
+) with scenarios {
+  limit = 64 + Int(extra)
+  input = (texts + [[], []]).flat_map(text => {
+    counted.frame("<11>" + text.map(fragment => fragment.text).join(""))
+  })
+
+  with_tool(() => {
+    sent = run_command("normalize --limit {limit}", input: input)
+    expect sent.exit_code == 0 and sent.stderr.is_empty()
+
+    var rest = sent.stdout.bytes
+    while not rest.is_empty() {
+      :whole(_, after) = counted.read_frame(rest) else panic("the output is counted")
+      expect rest.size - after.size <= limit
+      rest = after
+    }
+
+    expect run_command("rejoin", input: sent.stdout) == printed(input.utf8_lossy())
+  })
+}

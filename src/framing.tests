@@ -21,6 +21,8 @@ test "counted streams" {
     "5 <13>a",
     "7 <13>a\nb",
     "5 hello5 world",
+    "\r\n7 <13>a\nb",
+    "3 a\nb99 <13>cut short",
     "6 <13>a\n6 <13>b\n",
     "5 <13>a\n5 <13>b\n",
     "11 <13>a\n<13>b5 <13>c",

@@ -17,6 +17,11 @@ test "a newline isn't doubled" {
   expect gathered(["<11>boom\n", "\tat a\n", "\tat b"]) == ["<11>boom\n\tat a\n\tat b"]
 }
 
+test "lines never run together, whichever of them end with a newline" {
+  expect gathered(["<11>boom\n", "\tat a", "\tat b\n", "\tat c"])
+    == ["<11>boom\n\tat a\n\tat b\n\tat c"]
+}
+
 test "lines before the first header are kept" {
   expect gathered(["", "\tat a", "\tat b", "stray", "Caused by: c", "<13>d"])
     == ["\tat a\n\tat b", "stray\nCaused by: c", "<13>d"]
@@ -96,6 +101,11 @@ test "a Python traceback keeps its last line, and no more" {
 
   whole = [from("web py", trace.join("\n")), from("web py", "next")]
   expect gathered_texts(whole) == whole
+}
+
+test "a traceback may begin on a later line, and that may end with a newline" {
+  trace = ["failed\n", "  Traceback (most recent call last):\n", "    f()\n", "KeyError: 1\n"]
+  expect gathered_texts(trace.map(text => from("web py", text))) == [from("web py", trace.join(""))]
 }
 
 test "an owner waits for 999 other messages, and not for 1,000" {

@@ -281,3 +281,26 @@ test "counted messages fit the limit, and come back as they were sent" (
     expect run_command("rejoin", input: sent.stdout) == printed(input.utf8_lossy())
   })
 }
+
+test "a stream's last frame is read whole, however little of it is in the last chunk"
+    with scenarios {
+  input = counted.frame("<13>" + "x\n".repeat(each(2100, 3000, 7000, 40_000)))
+  with_tool(() => {
+    write_file("long", input)
+    expect run_command("rejoin {each("long", "-")}", input: input) == printed(input.utf8_lossy())
+  })
+}
+
+test "a line loses only its ending, and an empty one is kept" with scenarios {
+  with_tool(() => {
+    expect run_command("normalize", input: "<13>a \t\n\n b\r\r\n \r\n\n")
+      == printed("15 <13>a \t\n\n b\r\n \n")
+  })
+}
+
+test "rejoin doesn't replace an input either" with scenarios {
+  with_tool(() => {
+    expect run_command("rejoin counts -o counts")
+      == refused("counts is both an input and the output")
+  })
+}

@@ -88,6 +88,14 @@ test "a header that leaves no room is divided too, behind its priority" {
   expect found.size == 3 and found.all(frame => frame.contains(" <11>[piece "))
 }
 
+test "a header is repeated as long as it leaves an eighth of the space" {
+  // After the count and the marker, this limit leaves 800 bytes.
+  size = each(700, 701)
+  lead = "<11>" + "a".repeat(size - 6) + ": "
+  expect sent(lead + "b".repeat(200), 829).all(frame => frame.contains("{lead}[piece "))
+    == (size == 700)
+}
+
 test "a message that looks like a piece is wrapped in one" {
   expect sent("<13>[piece 1/2 00000000] a", 1024)
     == ["47 <13>[piece 1/1 17708634] [piece 1/2 00000000] a"]

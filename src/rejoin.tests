@@ -71,6 +71,11 @@ test "a piece that comes twice is left over" {
     == ([long, arrivals[1]], ["{label} has only 1 of its 3 pieces"])
 }
 
+test "every copy of a leftover piece is passed on" {
+  twice = List.filled(2, received(long)[0])
+  expect rejoined(twice) == (twice, ["{label} has only 1 of its 3 pieces"])
+}
+
 test "a piece that was changed is noticed" {
   var arrivals = received(long)
   _ = arrivals[each(0..3)].pop()

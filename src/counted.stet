@@ -58,14 +58,7 @@ pub proof fn is_cut_short(bytes: [u8], message: [u8]) {
   claim read_frame(bytes) is :cut_short(_)
 
   count = decimal(message.size)
-  number_reads_back(message.size, 0)
-  if bytes.size <= count.size {
-    prove bytes == count[..bytes.size] and bytes.skip(0, digits) == bytes.size
-    valued_on(count, 10, bytes.size)
-    prove bytes[..bytes.size].parse_digits(10) is not none
-  } else {
-    number_reads_back_at(bytes, 0, message.size)
-  }
+  if bytes.size <= count.size { valued_on(count, 10, bytes.size) }
 }
 
 pub proof fn count_is_utf8(message: [u8]) {

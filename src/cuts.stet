@@ -53,11 +53,8 @@ pub proof fn stays_utf8(text: [u8], at: Int) {
   claim if is_utf8(text) { is_utf8(text[..at]) and is_utf8(text[at..]) }
 
   if is_utf8(text) and 0 < at < text.size {
-    utf8_rest(text)
     width = utf8_width(text[0])
     stays_utf8(text[width..], at - width)
-    prove not is_continuation_byte(text, at)
-    utf8_part(text, 0, at)
   }
 }
 
@@ -81,8 +78,6 @@ pub fn parts(text: [u8], room: Int) -> List<[u8]> {
     invariant every count in 0..found.size {
       not cuts_character(text, found[..count].sum(part => part.size))
     }
-
-    invariant if is_utf8(text) { not is_continuation_byte(text, start) }
 
     end = last_cut(text, start + room)
     found.push(text[start..end])

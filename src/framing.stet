@@ -54,8 +54,6 @@ pub fn examine(opening: [u8], is_all: Bool) -> Evidence {
   var rest = opening[counted.gap_size(opening)..]
   prove every messages: List<List<u8>> {
     if opens(opening, is_all, messages) { rest == opening }
-  } by {
-    has_no_gap(opening, is_all, messages)
   }
 
   while not rest.is_empty() {

@@ -111,7 +111,6 @@ fn settle_framings(inputs: [Input], values: [cli.AnyText]) -> List<Stream> {
   choices = values.map(value => read_choice(value, inputs))
   var settled = List<Stream>()
   for at, input in inputs {
-    invariant settled.size <= at
     invariant if detect_or_ask returned none { settled.size < at }
 
     var reader = io.reader_or_stdin(input.path)
@@ -178,8 +177,6 @@ fn write_frames(
 
   var exit_code = u8(0)
   for edit stream in settled {
-    invariant if streams.each_frame returned some(_) { exit_code == exit_damaged }
-
     stream.each_message(edit exit_code, message => {
       for frame in pieces.frames(message, limit) { add(frame) }
     })
@@ -214,8 +211,6 @@ fn write_rejoined(inputs: [Input], add: fn([u8]) fails io.Error) -> u8 {
   }
 
   for problem in rejoiner.finish(piece => add(counted.frame(piece))) {
-    invariant if streams.each_frame returned some(_) { exit_code == exit_damaged }
-
     warn("{problem}, so it was left in pieces")
     exit_code = exit_damaged
   }

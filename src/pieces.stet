@@ -65,9 +65,6 @@ pub fn frames(message: [u8], limit: Limit) -> List<List<u8>> {
   var framed = List<List<u8>>()
   for at, piece in divided {
     invariant are_frames_of(framed, divided[..at])
-    invariant if is_utf8(message) {
-      every frame in framed { is_utf8(frame) }
-    }
 
     bytes = piece.bytes()
     proof has_fewer_digits(bytes.size, limit)

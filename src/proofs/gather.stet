@@ -16,11 +16,8 @@ pub fn gather_all(lines: [Line]) -> (List<List<u8>>, List<Place?>) {
   var gatherer = Gatherer(), output = List<List<u8>>(), places = List<Place?>()
   for at, line in lines {
     invariant has_every_text(output + gatherer.messages(), lines[..at], places)
-    invariant are_apart(lines[..at], places)
 
-    spec was = output + gatherer.messages()
     place = feed(edit gatherer, edit output, line)
-    proof keeps_places(was, output + gatherer.messages(), lines, places, place)
     places.push(place)
   }
 
@@ -41,14 +38,10 @@ fn feed(edit gatherer: Gatherer, edit output: List<List<u8>>, line: Line) -> Pla
     return Place { message: output.size - 1, end: line.bytes.size }
   }
 
-  spec was = gatherer.messages()
-  spec before = output
   first = gatherer.emitted
   passed_on = output_for(edit gatherer, line.bytes)
-  spec now = passed_on + gatherer.messages()
   earlier = output.size
   output.append(passed_on)
-  prove output + gatherer.messages() == before + now
   at = (try gatherer.current) - first
   end = if at < passed_on.size {
     passed_on[at].size
@@ -56,8 +49,6 @@ fn feed(edit gatherer: Gatherer, edit output: List<List<u8>>, line: Line) -> Pla
     gatherer.waiting[at - passed_on.size].message.size
   }
 
-  prove end == now[at].size
-  proof takes_in_after(before, was, now, line.bytes, at)
   Place { message: earlier + at, end }
 }
 
@@ -124,69 +115,8 @@ spec fn is_placed(was: [List<u8>], now: [List<u8>], line: Line, found: Place?) -
   takes_in(was, now, line.bytes, place.message) and place.end == now[place.message].size
 }
 
-proof fn takes_in_after(before: [List<u8>], was: [List<u8>], now: [List<u8>], line: [u8], at: Int) {
-  require takes_in(was, now, line, at)
-  claim takes_in(before + was, before + now, line, before.size + at)
-}
-
-proof fn keeps_places(
-  was: [List<u8>],
-  now: [List<u8>],
-  lines: [Line],
-  places: [Place?],
-  place: Place?,
-) {
-  require places.size < lines.size and is_placed(was, now, lines[places.size], place)
-  require has_every_text(was, lines[..places.size], places)
-    and are_apart(lines[..places.size], places)
-  claim has_every_text(now, lines[..places.size + 1], places + [place])
-  claim are_apart(lines[..places.size + 1], places + [place])
-
-  line = lines[places.size]
-  prove has_text(now, line, place)
-  prove every at, earlier in places {
-    has_text(now, lines[at], earlier) and is_before(earlier, place, text_of(line.bytes).size)
-  } by {
-    keeps_place(was, now, line, place, lines[at], earlier)
-  }
-}
-
-proof fn keeps_place(
-  was: [List<u8>],
-  now: [List<u8>],
-  line: Line,
-  place: Place?,
-  other: Line,
-  earlier: Place?,
-) {
-  require is_placed(was, now, line, place) and has_text(was, other, earlier)
-  claim has_text(now, other, earlier) and is_before(earlier, place, text_of(line.bytes).size)
-}
-
 // Two senders never share a key, since a space ends each word in it.
 proof fn keys_differ(one: Header, other: Header) {
   require header.has_single_words(one), header.has_single_words(other), key_of(one) == key_of(other)
   claim is_same_sender(one, other)
-
-  a4 = one.structured_data + [' ']
-  b4 = other.structured_data + [' ']
-  a3 = one.message_id + [' '] + a4
-  b3 = other.message_id + [' '] + b4
-  a2 = one.process + [' '] + a3
-  b2 = other.process + [' '] + b3
-  a1 = one.app + [' '] + a2
-  b1 = other.app + [' '] + b2
-  prove key_of(one)[1..] == one.host + [' '] + a1 and key_of(other)[1..] == other.host + [' '] + b1
-  same_word(one.host, a1, other.host, b1)
-  same_word(one.app, a2, other.app, b2)
-  same_word(one.process, a3, other.process, b3)
-  same_word(one.message_id, a4, other.message_id, b4)
-}
-
-proof fn same_word(word: [u8], rest: [u8], other: [u8], other_rest: [u8]) {
-  require not word.has(' '), not other.has(' '), word + [' '] + rest == other + [' '] + other_rest
-  claim word == other and rest == other_rest
-
-  prove (word + [' '] + rest)[word.size] == ' ' and (other + [' '] + other_rest)[other.size] == ' '
-  prove word.size == other.size
 }

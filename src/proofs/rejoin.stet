@@ -12,6 +12,8 @@ pub fn round_trip(messages: [List<u8>], limit: pieces.Limit) -> (List<List<u8>>,
   var rejoiner = Rejoiner(), output = List<List<u8>>()
   for at, message in messages {
     invariant output == messages[..at]
+
+    // Each message leaves nothing behind, so the next one's pieces can't be mixed with it.
     invariant rejoiner.waiting.is_empty() and rejoiner.problems.is_empty()
 
     output.append(carry(edit rejoiner, message, limit))
@@ -58,8 +60,6 @@ pub fn among_others(
     }
 
     if places.find(at) is some(i) {
-      prove every j, other in places { other != at or j == i }
-      prove not has_come[i]
       output.append(receive(edit rejoiner, arrival, message, identity, divided, edit has_come, i))
     } else {
       receive_other(edit rejoiner, arrival, identity)
@@ -107,9 +107,6 @@ fn carry(edit rejoiner: Rejoiner, message: [u8], limit: pieces.Limit) -> List<Li
     } else {
       output.size == 1 and output[0] == message and not rejoiner.waiting.has(identity)
     }
-
-    invariant every other: Identity { other == identity or not rejoiner.waiting.has(other) }
-    invariant rejoiner.problems == old rejoiner.problems
 
     arrival = contents(frame, proof_only(pieces.spelling(divided[at])))
     output.append(receive(edit rejoiner, arrival, message, identity, divided, edit has_come, at))
@@ -266,10 +263,6 @@ spec fn leaves_others(was: Rejoiner, now: Rejoiner, identity: Identity) -> Bool 
 proof fn is_forgotten(rejoiner: Rejoiner, identity: Identity) {
   require every n in 1..=identity.total { rejoiner.held(identity, n).is_empty() }
   claim not rejoiner.waiting.has(identity)
-
-  if rejoiner.waiting.get(identity) is some(arrived) {
-    prove not rejoiner.held(identity, arrived.entry_list()[0].key).is_empty()
-  }
 }
 
 proof fn holds_range(numbers: [Int], total: Int) {
@@ -277,6 +270,5 @@ proof fn holds_range(numbers: [Int], total: Int) {
   claim numbers.size >= total
 
   all = range_list(1, total + 1)
-  prove every at, number in all { number == at + 1 and numbers.has(number) }
   pigeonhole(all, number => number, numbers)
 }

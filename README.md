@@ -49,6 +49,7 @@ logframe: odd.log fits both framings: its opening is 1 counted message, or 2 lin
 logframe: choose with --framing odd.log=counted or --framing odd.log=newline
 ```
 
+Either option can be pasted into a shell as it's printed, and standard input's is `--framing -=KIND`.
 `--framing counted` or `--framing newline` chooses for every stream that isn't named.
 
 ## Continuation lines
@@ -61,20 +62,49 @@ A header is a priority such as `<13>`, with any RFC 5424 or BSD fields after it.
 A message is held until 1,000 more have begun or its stream ends, so the output of a slow pipe lags.
 
 ## Pieces
-Each piece repeats the message's header, and then has `[piece NUMBER/TOTAL CRC-32] ` and some of the
-text. `rejoin` takes pieces in any order. Those that it can't rejoin are reported, and passed on.
+Each piece repeats the message's header, or just its priority if there's no room for that, and then has
+`[piece NUMBER/TOTAL CRC-32] ` and some of the text.
+`rejoin` takes pieces in any order. Those that it can't rejoin are reported, and passed on.
 
 ## What's proved
-- No frame made from a message exceeds the limit, count included.
-- Cutting a message's text never cuts a UTF-8 character. That the header ends between two characters
-  is only tested.
-- A divided message's pieces are numbered in order, add up to exactly that message, and are each read
-  back as they were written. Sending them all and collecting them again is only tested.
-- A complete counted frame is read whole, whatever newlines it holds. Feeding it from a file or a pipe
-  is only tested.
-- If a stream's counts are found to add up, or its first count is found to have a header after it, it's
-  never judged to be newline framed. Finding those, and when to ask, are only tested.
+Each proof covers the calls that return, so none rules out a panic or running out of memory.
 
-Header parsing, which message a line joins, `inspect`, and the handling of files and damage are only
-tested. `rejoin` checks each message against its CRC-32 as it runs, which catches accidents but not
-forgery.
+**Dividing**
+- No frame made from a message exceeds the limit, count included.
+- The frames are exactly the message, if it fits and doesn't look like a piece. Otherwise they're
+  exactly its pieces, numbered in order, which add up to it.
+- No UTF-8 character is cut, between two pieces or after the repeated header. If a message is valid
+  UTF-8, so is each of its frames.
+
+**Rejoining**
+- Framing any non-empty messages, reading those frames and rejoining them gives back exactly those
+  messages, in order, with no problem found. That holds even if they repeat or share a checksum.
+- A message also comes back exactly if its pieces each arrive once, in any order and among anything
+  else, unless something else has the same repeated header, total and checksum. Shuffling the pieces of
+  a message that was sent twice is only tested.
+- Whatever arrives, what isn't a piece is passed on unchanged. A piece waits, or completes a message,
+  or a problem is recorded, and so is one for each message that's still waiting at the end. That
+  those pieces are passed on, and the problems printed, is only tested.
+
+**Attaching lines**
+- The text of every line comes out in a message, in a place of its own, after that message's earlier
+  lines. A line's text is what follows its header. Which bytes are the header is only tested.
+- A line with a header only joins a message that began with the same header, timestamp aside. The two
+  seconds, what looks like a continuation, and which message gets a line with no header are only tested.
+
+**Framing**
+- A complete counted frame is read whole, whatever newlines it holds, and one that has only partly
+  arrived is recognized as that.
+- A stream that's nothing but counted frames is never judged to be newline framed, wherever its
+  opening ends. Line endings between frames, damaged streams, newline streams and when to ask are only
+  tested.
+- If it asks for a choice, `normalize` and `inspect` write no output. If a counted stream is found to
+  be damaged, `normalize` and `rejoin` don't exit with 0.
+
+**Where the proofs stop.** The functions in src/proofs/ drive the same code as the commands do, but on
+lists in memory. Reading files and pipes, passing each stage's results to the next, keeping streams
+apart and writing the output are only tested, as are the command line, its advice and `inspect`'s listing.
+
+**Checked as it runs.** Before a header is repeated in pieces, it's parsed with the start of a marker
+after it, to see that it reads the same. That each whole piece then does is only tested. `rejoin` checks
+each message against its CRC-32, which catches accidents but not forgery.

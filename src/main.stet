@@ -125,6 +125,13 @@ fn settle_framings(inputs: [Input], values: [cli.AnyText]) -> List<Stream> {
 }
 
 fn detect_or_ask(name: Str, edit reader: io.Reader) -> Framing? {
+  // It follows the verdict, and never both asks and answers.
+  claim if succeeds {
+    last framing.Evidence.verdict returned found and result == found
+  }
+
+  claim if succeeds and warn called { result is none }
+
   is_all = reader.fill(framing.opening_size + 1) <= framing.opening_size
   evidence = framing.examine(reader.buffered().first_items(framing.opening_size), is_all)
   if evidence.verdict() is some(detected) { return detected }

@@ -76,7 +76,9 @@ pub fn after_any(edit rejoiner: Rejoiner, arrival: [u8]) -> List<List<u8>> {
   // A piece waits, which `finish` reports, or it ends a message whose checksum is right, or there's
   // a new problem.
   claim if pieces.read(arrival) is some(piece) {
-    (result.is_empty() and not rejoiner.waiting.is_empty())
+    was = (old rejoiner).held(identity_of(piece), piece.number)
+    now = rejoiner.held(identity_of(piece), piece.number)
+    (result.is_empty() and now.size == was.size + 1 and now[was.size].message == arrival)
       or (result.size == 1 and pieces.checksum_of(result[0]) == piece.checksum)
       or rejoiner.problems.size > old rejoiner.problems.size
   }

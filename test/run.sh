@@ -31,16 +31,3 @@ for name in - '$HOME; *' "$(printf 'new\nline')" "$(printf '%s\377' -%s)"; do
   advice=$(sed -n 's/^logframe: choose with \(.*\) or .*/\1/p' err)
   eval "\"\$PROGRAM\" normalize $advice -- \"\$name\"" < both | cmp - both
 done
-
-# A pipe that's named twice would be shared out between two streams, so it's refused.
-code=0
-echo '<13>a' | "$PROGRAM" normalize - /dev/stdin > out 2> err || code=$?
-[ "$code" = 2 ]
-[ ! -s out ]
-
-# The file that standard input comes from is an input too, so it isn't replaced.
-printf '5 <13>a5 <13>bXX5 <13>c' | tee damaged > copy
-code=0
-"$PROGRAM" normalize -o damaged < damaged 2> err || code=$?
-cmp damaged copy
-[ "$code" = 2 ]

@@ -1,0 +1,48 @@
+#!/bin/sh
+# Reaches one file, and then one pipe, by every pair of routes.
+set -eu
+
+# Fails unless the program exits with this code. What it prints is left in `out`.
+exits() {
+  expected=$1
+  shift
+  code=0
+  timeout 20 "$PROGRAM" "$@" > out 2> err || code=$?
+  [ "$code" = "$expected" ] || { echo "$*: exited with $code" >&2; cat err >&2; exit 1; }
+}
+
+# No input is replaced by the output, since what's after its damage would be gone for good.
+printf '5 <13>a5 <13>bXX5 <13>c' | tee file > copy
+ln -s file soft
+ln file hard
+for command in normalize rejoin; do
+  for input in - /dev/stdin file ./file soft hard; do
+    for output in file ./file soft hard; do
+      exits 2 $command "$input" -o "$output" < file
+      cmp "$output" copy
+    done
+
+    exits 1 $command "$input" -o other < file
+    printf '5 <13>a5 <13>b' | cmp - other
+  done
+done
+
+# A pipe is never shared out between two streams.
+mkfifo pipe
+ln -s pipe link
+for command in normalize rejoin inspect; do
+  for first in - /dev/stdin pipe ./pipe link; do
+    for second in - /dev/stdin pipe ./pipe link; do
+      exits 2 $command "$first" copy "$second" <> pipe
+      [ ! -s out ]
+    done
+  done
+
+  echo '5 <13>a' | exits 2 $command - /dev/stdin
+done
+
+# Anything else can be read twice, and a device can be both standard input and the output.
+printf '5 <13>a' > whole
+exits 0 normalize whole whole - /dev/null /dev/null < whole
+printf '5 <13>a5 <13>a5 <13>a' | cmp - out
+"$PROGRAM" normalize -o /dev/stdout < /dev/null > /dev/null

@@ -44,4 +44,5 @@
   or across one.
 - `rejoin` reads only counted streams, and attaches no lines. It writes a message when its last piece
   arrives, and leftover pieces at the end.
-- `-o` replaces its file all at once, and refuses a file that's named as an input.
+- `-o` replaces its file all at once, and refuses a file that's an input, even as standard input.
+- A pipe can only be named once, by whatever name.

@@ -54,25 +54,48 @@ type Misuse { message: Text }
 // A stream fits both framings, and the user has been asked to choose.
 type Undecided {}
 
-// A stream that was named on the command line. Standard input has no path.
-type Input { name: Text, path: Path? }
+// A stream that was named on the command line. Standard input has no path. Inputs are compared by
+// `stat`, since one file has many names.
+type Input { name: Text, path: Path?, stat: io.Stat? }
+
+fn Input.new(name: Str, path: Path?) -> Input {
+  stat = if path is some(named) { io.stat(named) } else { io.stat("/dev/stdin") }
+  Input { name, path, stat }
+}
+
+fn Input.is_same_file(self, other: io.Stat) -> Bool {
+  @stat is some(own) and own.is_same_file(other)
+}
 
 fn inputs_of(files: [cli.FileOrDash]) -> List<Input> {
-  if files.is_empty() { return [Input { name: "-", path: none }] }
+  if files.is_empty() { return [Input("-", none)] }
   if files.count(file => file.path() is none) > 1 {
     fail Misuse { message: "standard input can only be read once" }
   }
 
-  files.map(file => Input { name: file.text(), path: file.path() })
+  // Two streams that read one pipe would each get some of its bytes.
+  inputs = files.map(file => Input(file.text(), file.path()))
+  for at, input in inputs {
+    if input.stat is some(stat)
+        and stat.kind is :pipe | :socket
+        and inputs[..at].first_where(other => other.is_same_file(stat)) is some(earlier) {
+      fail Misuse {
+        message: "{earlier.name} and {input.name} are one pipe, which can only be read once",
+      }
+    }
+  }
+
+  inputs
 }
 
-// Replacing an input would destroy whatever couldn't be read from it.
+// Replacing an input would destroy whatever couldn't be read from it. A terminal or a socket isn't
+// replaced, and may be both.
 fn output_path(out: cli.FileOrDash?, inputs: [Input]) -> Path? {
   path = try (try out).path()
-  for input in inputs {
-    if input.path is some(source) and io.is_same_file(source, path) {
-      fail Misuse { message: "{input.name} is both an input and the output" }
-    }
+  if io.stat(path) is some(stat)
+      and stat.kind is not :char_device | :socket
+      and inputs.first_where(input => input.is_same_file(stat)) is some(input) {
+    fail Misuse { message: "{input.name} is both an input and the output" }
   }
 
   path

@@ -1,5 +1,7 @@
 // These tests run the real main on a simulated machine.
-import server/scenarios { CommandResult, check_all_or_nothing, read_file, run_command, write_file }
+import server/scenarios {
+  CommandResult, check_all_or_nothing, read_file, run_command, start_command, write_file,
+}
 import ./counted
 
 fn with_tool(scene: fn()) {
@@ -302,5 +304,23 @@ test "rejoin doesn't replace an input either" with scenarios {
   with_tool(() => {
     expect run_command("rejoin counts -o counts")
       == refused("counts is both an input and the output")
+  })
+}
+
+// Runs a command on the file `log`, which is rewritten while the command waits for a second stream.
+fn run_during_change(command: Str, before: [u8], after: [u8]) -> CommandResult {
+  write_file("log", before)
+  process = start_command("{command} log -")
+  expect process.wait_for_exit(1s) is none
+  write_file("log", after)
+  process.close_input()
+  exit_code = process.wait_for_exit(1s) else panic("it ends when its input does")
+  CommandResult { exit_code, stdout: process.stdout(), stderr: process.stderr() }
+}
+
+test "a log that's rotated before its turn isn't read in the old one's framing" with scenarios {
+  with_tool(() => {
+    expect run_during_change("normalize", "<13>old\n", "11 <13>c\n<13>d5 <13>e")
+      == refused("log: it has changed since it was read")
   })
 }

@@ -324,3 +324,27 @@ test "a log that's rotated before its turn isn't read in the old one's framing" 
       == refused("log: it has changed since it was read")
   })
 }
+
+table Log     | text: Str               | copies: Int {
+  empty       | ""                      | 1
+  lines       | "<13>a\n"               | 1
+  more_lines  | "<13>a\n"               | 2
+  other_lines | "<13>b\n"               | 1
+  count       | "11"                    | 1
+  counts      | "11 <13>c\n<13>d"       | 1
+  long        | "16 <13>e\n<13>fghijkl" | 3500
+  longer      | "16 <13>e\n<13>fghijkl" | 3600
+}
+
+test "a file is read as it was when it was judged, or else that's reported" with scenarios {
+  (was, now) = (each(Log.all), each(Log.all))
+  (before, after) = (was.text.repeat(was.copies), now.text.repeat(now.copies))
+  with_tool(() => {
+    found = run_during_change("normalize", before, after)
+    if after.starts_with(before) {
+      expect found == run_during_change("normalize", before, before) and found.exit_code == 0
+    } else {
+      expect found == refused("log: it has changed since it was read")
+    }
+  })
+}

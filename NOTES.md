@@ -23,6 +23,8 @@
 ## Other rules
 - Streams are written one after another, as they were named, and each one's messages in the order
   that they began.
+- `normalize` and `inspect` read a file as far as it went when its framing was settled. If it's
+  shorter by its turn, or its first 64 KiB have changed, as when a log is rotated, they stop with 2.
 - A stream also counts as fitting both framings if it begins like a counted one, has newlines, and
   its counts go wrong before any has led to a second header.
 - In a newline stream, CR LF ends a line as LF does, and the last line needs neither. Lines are joined

@@ -3,6 +3,7 @@ import cli
 import io
 import shlex
 import system
+import ./bookmark { Bookmark }
 import ./counted
 import ./framing { Choice, Framing }
 import ./listing
@@ -105,11 +106,11 @@ fn warn(message: Str) { Log.line("logframe: {system.unquoted_line(message)}") }
 
 // An input whose framing is settled. Only a pipe is held open until its turn, since it can't be
 // read again, and there may be more files than the system lets one program open.
-type Stream { input: Input, framing: Framing, held: io.Reader? }
+type Stream { input: Input, framing: Framing, bookmark: Bookmark?, held: io.Reader? }
 
 // Passes each message to `handle`, and reports any damage.
 fn Stream.each_message<E>(edit self, edit exit_code: u8, handle: fn([u8]) fails E) {
-  var reader = @held.take() else io.reader_or_stdin(@input.path)
+  var reader = @held.take() else (@bookmark else panic("a stream is only read once")).reopen()
   damage = streams.each_message(edit reader, @framing, handle)
   report_damage(@input.name, damage, edit exit_code)
 }
@@ -139,8 +140,9 @@ fn settle_framings(inputs: [Input], values: [cli.AnyText]) -> List<Stream> {
     var reader = io.reader_or_stdin(input.path)
     kind =
       framing.chosen(choices, input.name) else detect_or_ask(input.name, edit reader) else continue
-    can_reopen = input.path is not none and reader.size() is not none
-    settled.push(Stream { input, framing: kind, held: if can_reopen { none } else { reader } })
+    bookmark = if input.path is some(path) { Bookmark.of(path, edit reader) } else { none }
+    held = if bookmark is none { some(reader) } else { none }
+    settled.push(Stream { input, framing: kind, bookmark, held })
   }
 
   if settled.size < inputs.size { fail Undecided {} }

@@ -331,9 +331,9 @@ table Log     | text: Str               | copies: Int {
   more_lines  | "<13>a\n"               | 2
   other_lines | "<13>b\n"               | 1
   count       | "11"                    | 1
-  counts      | "11 <13>c\n<13>d"       | 1
-  long        | "16 <13>e\n<13>fghijkl" | 3500
-  longer      | "16 <13>e\n<13>fghijkl" | 3600
+  counts      | "11 <13>c\n<13>d"       | 2
+  long        | "17 <13>e\n<13>fghijkl" | 3500
+  longer      | "17 <13>e\n<13>fghijkl" | 3600
 }
 
 test "a file is read as it was when it was judged, or else that's reported" with scenarios {

@@ -15,6 +15,12 @@ for n in $(seq 100 399); do echo "<13>$n" > "many/$n"; done
 (ulimit -n 100 && "$PROGRAM" normalize many/* > out)
 for n in $(seq 100 399); do printf '7 <13>%s' "$n"; done | cmp - out
 
+# A file that doesn't know its size is still read to its end.
+if [ -r /proc/version ]; then
+  cat /proc/version | "$PROGRAM" normalize > out
+  "$PROGRAM" normalize /proc/version | cmp - out
+fi
+
 # A wild count is damage, and not a reason to ask for a terabyte of memory.
 code=0
 printf '999999999999 <13>a' | "$PROGRAM" normalize 2> err || code=$?

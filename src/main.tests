@@ -348,3 +348,15 @@ test "a file is read as it was when it was judged, or else that's reported" with
     }
   })
 }
+
+test "a message is passed on when its last byte arrives, though the pipe stays open"
+    with scenarios {
+  with_tool(() => {
+    process = start_command("rejoin")
+    process.type_text("9 <13>abcd")
+    expect process.wait_for_exit(1s) is none
+    process.type_text("e")
+    expect process.wait_for_exit(1s) is none
+    expect process.stdout() == "9 <13>abcde"
+  })
+}

@@ -360,3 +360,19 @@ test "a message is passed on when its last byte arrives, though the pipe stays o
     expect process.stdout() == "9 <13>abcde"
   })
 }
+
+test "however a pipe's bytes are cut up, just the frames that have arrived are out" with scenarios {
+  frames = ["7 <13>a\nb", "14 <13>5 <13>c\n\td", "5 <13>e"]
+  (stream, step) = (frames.join(""), each(1..=12))
+  with_tool(() => {
+    process = start_command("rejoin")
+    for start in 0..stream.size by step {
+      end = min(start + step, stream.size)
+      process.type_text(stream[start..end])
+      expect process.wait_for_exit(1s) is none
+
+      arrived = List.filled_by(frames.size + 1, count => frames[..count].join(""))
+      expect arrived.last_where(whole => whole.size <= end) == process.stdout()
+    }
+  })
+}

@@ -60,8 +60,8 @@ pub fn each_frame<E>(edit reader: io.Reader, handle: fn([u8]) fails E) -> Damage
         reader.skip(frame_size)
       }
       :cut_short(_) => {
-        // The buffer grows with what has arrived, since the count may be wildly wrong.
-        if reader.fill(2 * available) == available { return :cut_short(reader.position()) }
+        // The count may be wildly wrong, and a pipe may go quiet, so this waits for just a byte.
+        if reader.fill(available + 1) == available { return :cut_short(reader.position()) }
       }
       :no_count => return :no_count(reader.position())
     }

@@ -152,3 +152,9 @@ test "the proof's stream is gathered as any other, and a lone message stays apar
   expect messages.map(message => message.utf8_lossy())
     == ["<11>a: boom\n\tat a", "<11>b: bang", "alone", "\tat b", "<11>a: \tat c"]
 }
+
+test "a trace stays whole at the end of the year, and of an ordinary February" {
+  (last, first) = each(("Dec 31", "Jan  1"), ("Feb 28", "Mar  1"))
+  lines = ["<11>{last} 23:59:59 web app: boom", "<11>{first} 00:00:00 web app: \tat a"]
+  expect gathered_texts(lines) == ["{lines[0]}\n\tat a"]
+}

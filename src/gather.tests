@@ -1,3 +1,5 @@
+import time
+
 fn gathered(lines: [Str]) -> List<Text> {
   var gatherer = Gatherer(), messages = List<Text>()
   for line in lines {
@@ -157,4 +159,27 @@ test "a trace stays whole at the end of the year, and of an ordinary February" {
   (last, first) = each(("Dec 31", "Jan  1"), ("Feb 28", "Mar  1"))
   lines = ["<11>{last} 23:59:59 web app: boom", "<11>{first} 00:00:00 web app: \tat a"]
   expect gathered_texts(lines) == ["{lines[0]}\n\tat a"]
+}
+
+const month_names = "JanFebMarAprMayJunJulAugSepOctNovDec"
+
+fn bsd_timestamp(moment: Moment) -> Text {
+  date = time.date(moment)
+  month = month_names[3 * date.month - 3..3 * date.month]
+  "{month} {"{date.day}".pad_start(2)} {time.format(moment)[11..19]}"
+}
+
+test "across any midnight, a line is attached just if it's within two seconds" {
+  new_year = time.parse("2027-01-01T00:00:00Z") else panic("it's a timestamp")
+  pause = each(-3s, -2s, 2s, 3s, 1h)
+  for day in 0..=365 + 366 {
+    first = new_year + 24h * day - pause / 2
+    for (one, other) in [
+      (bsd_timestamp(first), bsd_timestamp(first + pause)),
+      (time.format(first), time.format(first + pause)),
+    ] {
+      found = gathered(["<11>{one} web app: boom", "<11>{other} web app: \tat a"])
+      expect (found.size == 1) == (-2s <= pause <= 2s)
+    }
+  }
 }

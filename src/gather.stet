@@ -202,8 +202,8 @@ spec fn is_same_sender(one: Header, other: Header) -> Bool {
 
 fn are_close(earlier: [u8], later: [u8]) -> Bool {
   if earlier == later { return true }
-  (some(first), some(second)) = (header.moment(earlier), header.moment(later)) else return false
-  second - first <= max_pause and first - second <= max_pause
+  (firsts, seconds) = (header.moments(earlier), header.moments(later))
+  firsts.any(first => seconds.any(second => -max_pause <= second - first <= max_pause))
 }
 
 // One space isn't enough, since many senders begin every text with one. #011 is how rsyslog

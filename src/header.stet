@@ -82,12 +82,19 @@ pub fn word_end(message: [u8], at: Size) -> Size {
   message.skip(at, visible)
 }
 
-// A BSD timestamp has no year, so it's placed in a leap year. It's only good for comparing.
-pub fn moment(timestamp: [u8]) -> Moment? {
-  if not is_bsd_timestamp(timestamp) { return time.parse(timestamp) }
+// The times that a timestamp may stand for, which are only good for comparing. A BSD one has no
+// year, so it's placed in a leap year and in the ordinary one after it. Between them, those have
+// every midnight that there can be.
+pub fn moments(timestamp: [u8]) -> List<Moment> {
+  if time.parse(timestamp) is some(moment) { return [moment] }
+  if not is_bsd_timestamp(timestamp) { return [] }
+  [2000, 2001].filter_map(year => bsd_moment(timestamp, year))
+}
+
+fn bsd_moment(timestamp: [u8], year: Int) -> Moment? {
   month = 1 + (try months.find_where(name => timestamp.starts_with(name)))
   day = try timestamp[4..6].trim().parse_digits(10)
-  time.parse(concat(["2000-{month.zero_pad(2)}-{day.zero_pad(2)}T", timestamp[7..], "Z"]))
+  time.parse(concat(["{year}-{month.zero_pad(2)}-{day.zero_pad(2)}T", timestamp[7..], "Z"]))
 }
 
 // 1 TIMESTAMP HOST APP PROCESS MESSAGE-ID STRUCTURED-DATA TEXT

@@ -45,10 +45,10 @@ test "what isn't a header" {
 }
 
 test "timestamps can be compared across midnight" {
-  expect moment("Feb  1 00:00:01") == moment("Jan 31 23:59:59").map(before => before + 2s)
-  expect moment("Feb 29 00:00:00") is not none
-  expect moment("2027-01-06T08:00:00+01:00") == moment("2027-01-06T07:00:00Z")
-  expect moment(each("", "Jan 32 00:00:00", "Jan  1 25:00:00")) is none
+  expect moments("Feb  1 00:00:01") == moments("Jan 31 23:59:59").map(before => before + 2s)
+  expect moments("Feb 29 00:00:00").size == 1
+  expect moments("2027-01-06T08:00:00+01:00") == moments("2027-01-06T07:00:00Z")
+  expect moments(each("", "Jan 32 00:00:00", "Jan  1 25:00:00")).is_empty()
 }
 
 test "the text is the end of the message, however its header is damaged" (at: u8, byte: u8?) {
@@ -61,5 +61,5 @@ test "the text is the end of the message, however its header is damaged" (at: u8
   if byte is some(other) { message[index] = other } else { message.truncate(index) }
   header = parse(message) else return
   expect message.ends_with(header.text)
-  _ = moment(header.timestamp)
+  _ = moments(header.timestamp)
 }

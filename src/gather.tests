@@ -183,3 +183,19 @@ test "across any midnight, a line is attached just if it's within two seconds" {
     }
   }
 }
+
+test "a message isn't swallowed by a Python traceback that's already over" {
+  group = [
+    "  + Exception Group Traceback (most recent call last):",
+    "  |   File \"a.py\", line 2, in <module>",
+    "  | ExceptionGroup: x (1 sub-exception)",
+    "  +-+---------------- 1 ----------------",
+    "    | KeyError: 1",
+    "    +------------------------------------",
+  ]
+
+  in_two_writes = ["Traceback (most recent call last):", "  File \"a.py\"\n    f()\nKeyError: 1"]
+  trace = each(group.list(), in_two_writes.list())
+  expect gathered_texts((trace + ["user 7 logged in"]).map(text => from("web py", text)))
+    == [from("web py", trace.join("\n")), from("web py", "user 7 logged in")]
+}

@@ -199,3 +199,33 @@ test "a message isn't swallowed by a Python traceback that's already over" {
   expect gathered_texts((trace + ["user 7 logged in"]).map(text => from("web py", text)))
     == [from("web py", trace.join("\n")), from("web py", "user 7 logged in")]
 }
+
+const heading = "Traceback (most recent call last):"
+
+table Report | text: Str {
+  plain      | "{heading}\n  File a\n    f()\n    ^^^\nKeyError: 1"
+  indented   | "  {heading}\n    File a\n      f()\n  KeyError: 1"
+  escaped    | "{heading}\n#011File a\nKeyError: 1"
+  group      | "  + Exception Group {heading}\n  |   File a\n  | ExceptionGroup: x\n  +--------"
+  nested     | "{heading}\n  File a\n    | {heading}\n    |   File b\n    | KeyError: 1\n    +----"
+  mention    | "searching for {heading}"
+}
+
+test "a traceback keeps all of its lines and no others, however they're shared between writes" {
+  lines = each(Report.all).text.lines()
+  (padding, ending) = (each("", " "), each("", "\n"))
+
+  // The heading is written by itself, and each bit says whether a later line ends its write.
+  cuts = 1 + 2 * each(0..16)
+  var writes = List<Text>(), start = 0
+  for at in 0..lines.size {
+    if (cuts >> at) & 1 == 1 or at == lines.size - 1 {
+      writes.push(padding + lines[start..at + 1].join("\n") + ending)
+      start = at + 1
+    }
+  }
+
+  next = from("web py", "{padding}user 7 logged in")
+  expect gathered_texts(writes.map(text => from("web py", text)) + [next])
+    == [from("web py", writes.join(if ending.is_empty() { "\n" } else { "" })), next]
+}

@@ -35,6 +35,9 @@
   empty or looks like part of a trace. Empty lines at the very start are dropped.
 - Two BSD timestamps are within two seconds if they could be in some year, so March 1 always follows
   February 28. Two lines that both lack a timestamp count as close.
+- A Python traceback ends at its first line that's no further in than its heading. If that isn't
+  indented, it's only attached after at least one frame, so a trace that lost its last line takes the
+  sender's next one.
 - A line whose header names neither a host nor an app is never attached to another message.
 - After a wrong count, the rest of that stream is left out, since a guess could split a message. So is
   a last message that's cut short. Both are reported with their byte offset, counted from 0.

@@ -2,6 +2,7 @@
 part proofs/gather
 
 import ./header { Header }
+import ./traceback { Traceback }
 
 // How many messages are held back in case more of their lines arrive. This bounds the memory used.
 const max_waiting = 1000
@@ -51,8 +52,7 @@ type Owner {
   timestamp: List<u8> = [],  // from the latest line that had a header
   // A counted sender may end each line with a newline, and then no other is needed after it.
   ends_its_line: Bool,
-  // A Python traceback ends with one line that isn't indented.
-  is_in_traceback: Bool,
+  traceback: Traceback,
   first_line: ProofOnly<List<u8>>,
 }
   claim @first_line.is_prefix_of(@message)
@@ -60,11 +60,12 @@ type Owner {
     header.parse(@first_line) is some(first) and key == key_of(first)
   }
 
-fn Owner.new(line: [u8]) -> Owner {
+// `text` is what follows the line's header.
+fn Owner.new(line: [u8], text: [u8]) -> Owner {
   Owner {
     message: line,
     ends_its_line: line.ends_with("\n"),
-    is_in_traceback: begins_traceback(line),
+    traceback: Traceback.outside.after(text),
     first_line: proof_only(line),
   }
 }
@@ -76,12 +77,13 @@ fn Owner.attach(edit self, line: [u8]) {
   if not @ends_its_line { @message.push('\n') }
   @message.extend(line)
   @ends_its_line = line.ends_with("\n")
-  @is_in_traceback = begins_traceback(line) or (@is_in_traceback and looks_continued(line))
+  @traceback = @traceback.after(line)
 }
 
 // Whether a line from this message's own sender is more of it.
 fn Owner.is_continued_by(self, line: Header) -> Bool {
-  (@is_in_traceback or looks_continued(line.text)) and are_close(@timestamp, line.timestamp)
+  (@traceback.awaits_last_line() or looks_continued(line.text))
+    and are_close(@timestamp, line.timestamp)
 }
 
 // Takes a stream's next message or line, and passes any message that's now complete to `emit`.
@@ -122,7 +124,7 @@ fn Gatherer.add_bare(edit self, line: [u8]) {
   }
 
   // An empty line that nothing owns has no text to keep, and a count can't be 0.
-  if not line.is_empty() { @begin(Owner(line)) }
+  if not line.is_empty() { @begin(Owner(line, line)) }
 }
 
 fn Gatherer.add_with_header(edit self, line: [u8], parsed: Header) {
@@ -153,7 +155,12 @@ fn Gatherer.add_with_header(edit self, line: [u8], parsed: Header) {
     }
   }
 
-  @begin(Owner { ..Owner(line), has_header: true, sender, timestamp: parsed.timestamp })
+  @begin(Owner {
+    ..Owner(line, parsed.text),
+    has_header: true,
+    sender,
+    timestamp: parsed.timestamp,
+  })
 }
 
 fn Gatherer.begin(edit self, take owner: Owner) {
@@ -211,8 +218,4 @@ fn are_close(earlier: [u8], later: [u8]) -> Bool {
 fn looks_continued(text: [u8]) -> Bool {
   unpadded = text.strip_prefix(" ") else text
   ["\t", " ", "#011", "Caused by: "].any(start => unpadded.starts_with(start))
-}
-
-fn begins_traceback(line: [u8]) -> Bool {
-  line.trim_end().ends_with("Traceback (most recent call last):")
 }

@@ -202,12 +202,23 @@ test "a message isn't swallowed by a Python traceback that's already over" {
 
 const heading = "Traceback (most recent call last):"
 
+const nested_group = """
+    + Exception Group {heading}
+    |   File a
+    | ExceptionGroup: x (1 sub-exception)
+    +-+---------------- 1 ----------------
+      | {heading}
+      |   File b
+      | KeyError: 1
+      +------------------------------------
+  """
+
 table Report | text: Str {
   plain      | "{heading}\n  File a\n    f()\n    ^^^\nKeyError: 1"
   indented   | "  {heading}\n    File a\n      f()\n  KeyError: 1"
   escaped    | "{heading}\n#011File a\nKeyError: 1"
   group      | "  + Exception Group {heading}\n  |   File a\n  | ExceptionGroup: x\n  +--------"
-  nested     | "{heading}\n  File a\n    | {heading}\n    |   File b\n    | KeyError: 1\n    +----"
+  nested     | nested_group
   mention    | "searching for {heading}"
 }
 
@@ -216,7 +227,7 @@ test "a traceback keeps all of its lines and no others, however they're shared b
   (padding, ending) = (each("", " "), each("", "\n"))
 
   // The heading is written by itself, and each bit says whether a later line ends its write.
-  cuts = 1 + 2 * each(0..16)
+  cuts = 1 + 2 * each(0..64)
   var writes = List<Text>(), start = 0
   for at in 0..lines.size {
     if (cuts >> at) & 1 == 1 or at == lines.size - 1 {

@@ -240,3 +240,8 @@ test "a traceback keeps all of its lines and no others, however they're shared b
   expect gathered_texts(writes.map(text => from("web py", text)) + [next])
     == [from("web py", writes.join(if ending.is_empty() { "\n" } else { "" })), next]
 }
+
+test "a Python traceback keeps its last line in a stream that has no headers" {
+  expect gathered([heading, "  File a", "KeyError: 1", "next"])
+    == ["{heading}\n  File a\nKeyError: 1", "next"]
+}

@@ -236,9 +236,10 @@ test "a traceback keeps all of its lines and no others, however they're shared b
     }
   }
 
-  next = from("web py", "{padding}user 7 logged in")
-  expect gathered_texts(writes.map(text => from("web py", text)) + [next])
-    == [from("web py", writes.join(if ending.is_empty() { "\n" } else { "" })), next]
+  prefix = each(from("web py", ""), "")
+  next = "{prefix}{padding}user 7 logged in"
+  expect gathered_texts(writes.map(text => prefix + text) + [next])
+    == [prefix + writes.join(if ending.is_empty() { "\n" } else { "" }), next]
 }
 
 test "a Python traceback keeps its last line in a stream that has no headers" {

@@ -82,8 +82,12 @@ fn Owner.attach(edit self, line: [u8]) {
 
 // Whether a line from this message's own sender is more of it.
 fn Owner.is_continued_by(self, line: Header) -> Bool {
-  (@traceback.awaits_last_line() or looks_continued(line.text))
-    and are_close(@timestamp, line.timestamp)
+  @trace_goes_on(line.text) and are_close(@timestamp, line.timestamp)
+}
+
+// Whether this text has the shape or the place of a stack trace's next line.
+fn Owner.trace_goes_on(self, text: [u8]) -> Bool {
+  looks_continued(text) or @traceback.awaits_last_line()
 }
 
 // Takes a stream's next message or line, and passes any message that's now complete to `emit`.
@@ -117,7 +121,7 @@ fn Gatherer.add_bare(edit self, line: [u8]) {
   if @current is some(number) {
     // Until a stream has had a header, only a stack trace's own shape shows what belongs together.
     edit owner = @waiting[number - @emitted]
-    if owner.has_header or line.is_empty() or looks_continued(line) {
+    if owner.has_header or line.is_empty() or owner.trace_goes_on(line) {
       owner.attach(line)
       return
     }

@@ -80,3 +80,7 @@ test "a choice for one stream beats a choice for all" {
   expect chosen(choices[..1], "other") is none
   expect Choice.read(each("", "lines", "a=")) is none
 }
+
+test "a lone line isn't taken for a frame because its first word happens to be its size" {
+  expect verdict_of("11 apples sold{each("", "\n")}") is none
+}

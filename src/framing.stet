@@ -103,6 +103,9 @@ pub fn Evidence.verdict(self) -> Framing? {
   // newlines unasked.
   claim if @counts_hold or @first_has_header { result != :newline }
 
+  // One number could be a line's first word, so it's never dropped as a count on its own evidence.
+  claim if result == :counted { @first_has_header or @later_has_header or @frames >= 2 }
+
   match (@fits_counted(), @fits_newline()) {
     (false, _) => :newline
     (true, false) => :counted

@@ -120,7 +120,8 @@ fn Evidence.fits_counted(self) -> Bool {
 
 // Any bytes can be cut into lines, so this asks whether the counts could be a coincidence.
 fn Evidence.fits_newline(self) -> Bool {
-  if not @has_newline or @later_has_header { return false }
+  if @later_has_header { return false }
+  if not @has_newline { return not @first_has_header and @frames < 2 }
   @line_has_header or not (@counts_hold and @first_has_header)
 }
 

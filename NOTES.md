@@ -9,6 +9,23 @@
   a header on every line of a stack trace. Its timestamp is then dropped, and nothing else.
 - **How does the command ask for a choice?** It shows both readings, writes nothing, and exits. The
   choice is an option on the next run, so it works the same in a script and at a terminal.
+- **What if a counted stream doesn't begin with a count?** One that starts in the middle of a frame, or
+  with a byte-order mark, is read as lines without a warning, so its messages are split at their
+  newlines. It could be refused when counted frames follow, but so would lines that quote some.
+- **What if every line begins with a large number and then a header,** as in `1736147669 <13>a`? Up
+  to 64 KiB of that gets the question. More is read as counted, and reported as damaged. It could ask
+  there too, but then so it would for any first message over 64 KiB that has newlines.
+- **Should more traces be put together?** With a header on every line, these stay in shreds, though no
+  text is lost:
+  - those whose structured data changes, as with `sequenceId`, since attaching would drop that
+  - those whose BSD timestamp has a fraction, or a day that isn't padded, as in `Jan 6`
+  - Python's chained exceptions, and the later lines of an exception's own text
+  - those interrupted by a counted message that holds a piece's marker, even as a quotation
+- **Is `Jan  6 07:14:29 db app: up` a header, though it has no priority?** Here it isn't, so after a
+  stream's first header, it's attached to the message before it, whoever sent that.
+- **Is the command meant for a pipe that never ends?** Here it isn't. If it's stopped by a signal, the
+  messages that it holds are lost, up to 1,000 of them, and only the exit code says so. It could write
+  them after a pause or a signal, which would split a trace that's still arriving.
 
 ## Rules that must always hold
 1. Nothing that my receiver is sent exceeds its limit.
@@ -27,6 +44,7 @@
   shorter by its turn, or its first 64 KiB have changed, as when a log is rotated, they stop with 2.
 - A stream also counts as fitting both framings if it begins like a counted one, has newlines, and
   its counts go wrong before any has led to a second header.
+- A lone frame with no header, such as `11 apples sold`, fits both framings, with or without a newline.
 - In a newline stream, CR LF ends a line as LF does, and the last line needs neither. Lines are joined
   with LF.
 - A newline that's inside a count is kept, even at the message's end. Line endings between frames are
@@ -35,9 +53,8 @@
   empty or looks like part of a trace. Empty lines at the very start are dropped.
 - Two BSD timestamps are within two seconds if they could be in some year, so March 1 always follows
   February 28. Two lines that both lack a timestamp count as close.
-- A Python traceback ends at its first line that's no further in than its heading. If that isn't
-  indented, it's only attached after at least one frame, so a trace that lost its last line takes the
-  sender's next one.
+- A Python traceback ends with the first line after its frames that's no further in than its heading.
+  So one that has lost its last line takes the sender's next.
 - A line whose header names neither a host nor an app is never attached to another message.
 - After a wrong count, the rest of that stream is left out, since a guess could split a message. So is
   a last message that's cut short. Both are reported with their byte offset, counted from 0.

@@ -36,7 +36,7 @@ user.info  app=db
 |-|-|
 | 0 | Everything was written. |
 | 1 | A stream was damaged, or a message couldn't be rejoined. The rest was written. |
-| 2 | The command line was wrong, or a file couldn't be read or written. |
+| 2 | The command line was wrong, or a file couldn't be read or written, or was replaced before its turn. |
 | 3 | A stream fits both framings. Nothing was written. |
 
 ## Framing
@@ -84,7 +84,7 @@ Each proof covers the calls that return, so none rules out a panic or running ou
   a message that was sent twice is only tested.
 - Whatever arrives, what isn't a piece is passed on unchanged. A piece waits, or completes a message,
   or a problem is recorded, and so is one for each message that's still waiting at the end. That
-  those pieces are passed on, and the problems printed, is only tested.
+  those pieces are passed on, and the problems printed with exit code 1, is only tested.
 
 **Attaching lines**
 - The text of every line comes out in a message, in a place of its own, after that message's earlier
@@ -98,6 +98,8 @@ Each proof covers the calls that return, so none rules out a panic or running ou
 - A stream that's nothing but counted frames is never judged to be newline framed, wherever its
   opening ends. Line endings between frames, damaged streams, newline streams and when to ask are only
   tested.
+- A stream is only judged to be counted if a header was found after a count, or two whole frames were.
+  Finding those is only tested.
 - If it asks for a choice, `normalize` and `inspect` write no output. If a counted stream is found to
   be damaged, `normalize` and `rejoin` don't exit with 0.
 
@@ -107,4 +109,5 @@ apart and writing the output are only tested, as are the command line, its advic
 
 **Checked as it runs.** Before a header is repeated in pieces, it's parsed with the start of a marker
 after it, to see that it reads the same. That each whole piece then does is only tested. `rejoin` checks
-each message against its CRC-32, which catches accidents but not forgery.
+each message against its CRC-32, which catches accidents but not forgery. When a file's turn comes, its
+size and the CRC-32 of its first 64 KiB are checked against those that its framing was settled on.

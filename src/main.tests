@@ -376,3 +376,37 @@ test "however a pipe's bytes are cut up, just the frames that have arrived are o
     }
   })
 }
+
+fn late_start_warning(at: Int) -> Text {
+  "logframe: -: the first whole message is at byte {at}, so what came before it was left out\n"
+}
+
+test "a capture that starts inside a frame isn't split at its newlines unasked" with scenarios {
+  frames = "16 <14>db: up\nagain".repeat(2)
+  input = "status 200{frames}"
+  with_tool(() => {
+    expect run_command("normalize", input: input) == CommandResult {
+      exit_code: 3,
+      stderr: "logframe: - fits both framings: its opening is counted messages from byte 10, or 3 "
+        + "lines\nlogframe: choose with --framing -=counted or --framing -=newline\n",
+    }
+
+    expect run_command("normalize --framing counted", input: input)
+      == CommandResult { exit_code: 1, stdout: frames, stderr: late_start_warning(10) }
+    expect run_command("normalize --framing newline", input: input)
+      == printed("23 status 20016 <14>db: up18 again16 <14>db: up5 again")
+    expect run_command("rejoin", input: input) == CommandResult {
+      exit_code: 1,
+      stderr: "logframe: -: expected a count at byte 0, so the rest of the stream was left out\n",
+    }
+  })
+}
+
+test "a stream that begins with a header is lines, though it quotes frames" with scenarios {
+  input = each("", "\n", "\r\n\n") + "<13>tap: saw 5 <13>a5 <13>b\n<13>tap: done\n"
+  with_tool(() => {
+    expect run_command("normalize", input: input)
+      == printed("27 <13>tap: saw 5 <13>a5 <13>b13 <13>tap: done")
+    expect run_command("normalize --framing counted", input: input).stdout == ""
+  })
+}

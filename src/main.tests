@@ -260,14 +260,14 @@ table Fragment | text: Str {
   filler       | "the quick brown fox jumps over the lazy dog"
 }
 
+fn spelled(text: [Fragment]) -> Text { text.map(fragment => fragment.text).join("") }
+
 test "counted messages fit the limit, and come back as they were sent" (
   texts: [List<Fragment>],
   extra: u8,
 ) with scenarios {
   limit = 64 + Int(extra)
-  input = (texts + [[], []]).flat_map(text => {
-    counted.frame("<11>" + text.map(fragment => fragment.text).join(""))
-  })
+  input = (texts + [[], []]).flat_map(text => counted.frame("<11>{spelled(text)}"))
 
   with_tool(() => {
     sent = run_command("normalize --limit {limit}", input: input)
@@ -408,5 +408,55 @@ test "a stream that begins with a header is lines, though it quotes frames" with
     expect run_command("normalize", input: input)
       == printed("27 <13>tap: saw 5 <13>a5 <13>b13 <13>tap: done")
     expect run_command("normalize --framing counted", input: input).stdout == ""
+  })
+}
+
+// Finds the earliest byte that begins two frames by trying every count there, not by reading one.
+fn earliest_frames(stream: [u8]) -> Int? {
+  counts = List.filled_by(stream.size, at => "{at + 1} ")
+  for start in 0..stream.size {
+    if not stream[start].is_digit() { continue }
+    for at, count in counts {
+      rest = stream[start..].strip_prefix(count) else continue
+      message = rest.slice(0, at + 1) else continue
+      next = rest[message.size..].trim_start_chars(ascii_set("\r\n"))
+      if message.starts_with("<13>") and counts.any(other => next.starts_with("{other}<13>")) {
+        return start
+      }
+    }
+  }
+
+  none
+}
+
+test "whatever comes before a capture's first frame, I'm asked, and told what's left out" (
+  tail: [Fragment],
+  number: u16?,
+  texts: [List<Fragment>; 3],
+) with scenarios {
+  gap = each("", "\n", "\r\n")
+  frames = texts.flat_map(text => concat([counted.frame("<13>{spelled(text)}"), gap]))
+  input = concat([gap, "x", spelled(tail), number.map(n => "{n}") else "", frames])
+  start = earliest_frames(input) else panic("it has two frames")
+  command = each("normalize", "inspect")
+  with_tool(() => {
+    asked = run_command(command, input: input)
+    expect asked.exit_code == 3 and asked.stdout == ""
+
+    rest = run_command("{command} --framing counted", input: input[start..])
+    expect run_command("{command} --framing counted", input: input)
+      == CommandResult { ..rest, exit_code: 1, stderr: late_start_warning(start) + rest.stderr }
+  })
+}
+
+test "a counted stream is never read as lines, wherever in its first frame it starts"
+    with scenarios {
+  first = "31 <13>GET 200 3 abcde\n\tat 2\r\n\n404"
+  input = first[each(0..first.size)..] + "7 <13>a\nb7 <13>c\nd"
+  with_tool(() => {
+    listed = run_command("inspect", input: input).stdout
+
+    // One that starts right at a priority can't be told from a line that quotes frames.
+    expect listed.starts_with("== -: newline framing") == input.starts_with("<13>")
   })
 }

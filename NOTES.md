@@ -9,9 +9,6 @@
   a header on every line of a stack trace. Its timestamp is then dropped, and nothing else.
 - **How does the command ask for a choice?** It shows both readings, writes nothing, and exits. The
   choice is an option on the next run, so it works the same in a script and at a terminal.
-- **What if a counted stream doesn't begin with a count?** One that starts in the middle of a frame, or
-  with a byte-order mark, is read as lines without a warning, so its messages are split at their
-  newlines. It could be refused when counted frames follow, but so would lines that quote some.
 - **What if every line begins with a large number and then a header,** as in `1736147669 <13>a`? Up
   to 64 KiB of that gets the question. More is read as counted, and reported as damaged. It could ask
   there too, but then so it would for any first message over 64 KiB that has newlines.
@@ -36,6 +33,8 @@
 6. A line is never attached to another stream's message, or against what its header says.
 7. No log text is lost unless I'm told.
 8. A piece's header reads as its message's own, or if that can't be repeated, as just its priority.
+9. A stream that's recognized as starting inside a frame is never split at its newlines unless I choose
+   that, and I'm told of any text that's left out.
 
 ## Other rules
 - Streams are written one after another, as they were named, and each one's messages in the order

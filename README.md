@@ -52,6 +52,23 @@ logframe: choose with --framing odd.log=counted or --framing odd.log=newline
 Either option can be pasted into a shell as it's printed, and standard input's is `--framing -=KIND`.
 `--framing counted` or `--framing newline` chooses for every stream that isn't named.
 
+### A capture that starts inside a frame
+If a stream would otherwise be lines, and its first non-empty line has no priority, its first 64 KiB are
+searched for the earliest byte that begins a whole frame with a header, followed by another count and
+header. Line endings may come between the two. If there's such a byte, the stream fits both framings.
+With `counted` it's read from there, the offset is reported, and the exit code is 1, since what came
+before is left out. `rejoin` doesn't search, and reports the stream as damaged.
+
+These captures can't be recognized. They're read as lines without a warning, and with `counted` they're
+reported as damaged:
+- One that starts right at a priority, or with only empty lines before one.
+- One whose first 64 KiB don't hold such a pair, because only one frame follows, or the frames are too
+  large, or no two in a row have headers.
+
+The search can't tell real frames from those that a message quotes, or a count from digits before it
+that happen to fit too. And if a capture's first bytes pass for a count, so that it wouldn't have been
+lines, `counted` reads it from its start.
+
 ## Continuation lines
 A header is a priority such as `<13>`, with any RFC 5424 or BSD fields after it. Within one stream:
 - A line with no header joins the message that got the line before it.

@@ -9,6 +9,9 @@ pub type Framing = counted | newline
 // How many of a stream's first bytes are examined.
 pub const opening_size = 64 * 1024
 
+// The most bytes in the count of a frame that fits in an opening, with its space.
+const widest_count = "{opening_size} ".size
+
 // What a stream's opening looks like under each framing.
 pub data Evidence {
   // As counted frames:
@@ -16,6 +19,7 @@ pub data Evidence {
   counts_hold: Bool = false,  // It begins with a count, and each one leads to the next or the end.
   first_has_header: Bool = false,
   later_has_header: Bool = false,  // A count led exactly to another count and a header.
+  late_start: Size? = none,        // where they begin, if the stream starts inside one
 
   // As lines:
   lines: Size = 0,
@@ -41,6 +45,23 @@ spec fn opens(opening: [u8], is_all: Bool, messages: [List<u8>]) -> Bool {
 // `is_all` says that the stream ends where `opening` does.
 pub fn examine(opening: [u8], is_all: Bool) -> Evidence {
   // A counted stream is recognized, whatever its messages hold and wherever the opening ends.
+  claim every messages: List<List<u8>> {
+    if not opening.is_empty() and opens(opening, is_all, messages) {
+      result.counts_hold and result.late_start is none
+    }
+  }
+
+  // Two frames with headers are only taken for lines if the first line has a priority.
+  claim if result.verdict() == :newline and not first_line_has_header(opening) {
+    every at in 0..opening.size { not begins_two_frames(opening[at..]) }
+  }
+
+  evidence = examine_from_start(opening, is_all)
+  if evidence.fits_counted() or first_line_has_header(opening) { return evidence }
+  Evidence { ..evidence, late_start: find_frames(opening) }
+}
+
+fn examine_from_start(opening: [u8], is_all: Bool) -> Evidence {
   claim every messages: List<List<u8>> {
     if not opening.is_empty() and opens(opening, is_all, messages) { result.counts_hold }
   }
@@ -97,6 +118,49 @@ fn Evidence.note_header(edit self, message: [u8]) {
   if @frames == 0 { @first_has_header = true } else { @later_has_header = true }
 }
 
+fn first_line_has_header(opening: [u8]) -> Bool {
+  for line in opening.split('\n') {
+    if not line.is_empty() and line != "\r".bytes { return header.is_present(line) }
+  }
+
+  false
+}
+
+// Returns the earliest byte that begins two frames, which may be inside a run of digits.
+fn find_frames(opening: [u8]) -> Size? {
+  claim if result is some(at) { at < opening.size and begins_two_frames(opening[at..]) }
+  claim every at in 0..(result else opening.size) { not begins_two_frames(opening[at..]) }
+
+  for at in 0..opening.size {
+    if begins_two_frames(opening[at..]) { return at }
+  }
+
+  none
+}
+
+// Whether these bytes of an opening begin with a whole frame that has a header, and then another
+// count and header.
+fn begins_two_frames(bytes: [u8]) -> Bool {
+  // Without this, a long run of digits would be read to its end from each of its bytes.
+  if not bytes.first_items(widest_count).has(' ') { return false }
+
+  :whole(message, after) = counted.read_frame(bytes) else return false
+  header.is_present(message) and begins_count_and_header(after)
+}
+
+fn begins_count_and_header(bytes: [u8]) -> Bool {
+  match counted.read_frame(bytes[counted.gap_size(bytes)..]) {
+    :whole(message, after) => header.is_present(bytes.last_items(message.size + after.size))
+    :cut_short(arrived) => header.is_present(arrived)
+    :no_count => false
+  }
+}
+
+// Whether a stream's first bytes rule out a late start, whatever follows them.
+pub fn starts_cleanly(arrived: [u8]) -> Bool {
+  begins_count_and_header(arrived) or first_line_has_header(arrived)
+}
+
 // Returns none if both framings fit, so that the user has to choose.
 pub fn Evidence.verdict(self) -> Framing? {
   // A stream whose counts add up, or that begins with a count and a header, is never split at its
@@ -106,6 +170,7 @@ pub fn Evidence.verdict(self) -> Framing? {
   // One number could be a line's first word, so it's never dropped as a count on its own evidence.
   claim if result == :counted { @first_has_header or @later_has_header or @frames >= 2 }
 
+  if @late_start is not none { return none }
   match (@fits_counted(), @fits_newline()) {
     (false, _) => :newline
     (true, false) => :counted
@@ -127,9 +192,11 @@ fn Evidence.fits_newline(self) -> Bool {
 
 // Says how each framing reads the opening, for someone who has to choose.
 pub fn Evidence.readings(self) -> Text {
+  as_lines = @lines.with_noun("line", "lines")
+  if @late_start is some(at) { return "counted messages from byte {at}, or {as_lines}" }
+
   ending = if @counts_hold { "" } else { ", and then a count that doesn't fit" }
-  "{@frames.with_noun("counted message", "counted messages")}{ending}, or "
-    + "{@lines.with_noun("line", "lines")}"
+  "{@frames.with_noun("counted message", "counted messages")}{ending}, or {as_lines}"
 }
 
 // The user's choice, written as KIND for every stream, or as FILE=KIND for one.

@@ -84,3 +84,40 @@ test "a choice for one stream beats a choice for all" {
 test "a lone line isn't taken for a frame because its first word happens to be its size" {
   expect verdict_of("11 apples sold{each("", "\n")}") is none
 }
+
+test "where the frames begin, in a stream that starts inside one" {
+  (stream, start) = each(
+    ("x5 <13>a5 <13>b", 1),
+    ("x5 <13>a\r\n\n99 <13>", 1),  // The second frame needn't be whole, or its count right.
+    ("x5 <13>a1 <13>b", 1),
+    ("x1005 <13>a5 <13>b", 4),
+    ("05 <13>a5 <13>b", 1),
+    ("x15 <13>a8 <13>bcde5 <13>f", 1),  // Both 15 and 5 lead to another frame.
+    ("200 ok5 <13>a5 <13>b", 6),
+    ("1 ok5 <13>a5 <13>b", 4),
+    ("x\n<13>y\n5 <13>a5 <13>b", 8),
+    ("\r\r\n<13>y\n5 <13>a5 <13>b", 9),
+  )
+
+  expect examine(stream, true).late_start == start and verdict_of(stream) is none
+  expect not starts_cleanly(stream[..each(0..=stream.size)])
+}
+
+test "less than a frame, a count and their two headers is no late start" {
+  stream = each(
+    "x5 <13>a",
+    "x5 <13>a5 <13",
+    "x5 <13>a5 hello",
+    "x5 hello5 <13>b",
+    "x5 <13>a 5 <13>b",
+    "x5 <13>a05 <13>b",
+    "x6 <192>a5 <13>b",
+  )
+
+  expect verdict_of(stream) == :newline
+}
+
+test "a stream that wouldn't have been lines has no late start" {
+  stream = each("5 <13>aXX", "1 <13>a\n", "1 a1 bXX") + "5 <13>b5 <13>c"
+  expect examine(stream, true).late_start is none
+}

@@ -111,6 +111,10 @@ type Stream { input: Input, framing: Framing, bookmark: Bookmark?, held: io.Read
 // Passes each message to `handle`, and reports any damage.
 fn Stream.each_message<E>(edit self, edit exit_code: u8, handle: fn([u8]) fails E) {
   var reader = @held.take() else (@bookmark else panic("a stream is only read once")).reopen()
+  if @framing is :counted {
+    report_damage(@input.name, streams.skip_partial_frame(edit reader), edit exit_code)
+  }
+
   damage = streams.each_message(edit reader, @framing, handle)
   report_damage(@input.name, damage, edit exit_code)
 }
@@ -157,8 +161,7 @@ fn detect_or_ask(name: Str, edit reader: io.Reader) -> Framing? {
 
   claim if succeeds and warn called { result is none }
 
-  is_all = reader.fill(framing.opening_size + 1) <= framing.opening_size
-  evidence = framing.examine(reader.buffered().first_items(framing.opening_size), is_all)
+  evidence = streams.examine(edit reader)
   if evidence.verdict() is some(detected) { return detected }
 
   warn("{name} fits both framings: its opening is {evidence.readings()}")
@@ -191,6 +194,7 @@ fn normalize(options: Normalize) -> u8 {
 
   // Whatever damage leaves out, the exit code says so.
   claim if succeeds and streams.each_frame returned some(_) { result == exit_damaged }
+  claim if succeeds and streams.skip_partial_frame returned some(_) { result == exit_damaged }
 
   inputs = inputs_of(options.files)
   out = output_path(options.out, inputs)
@@ -206,6 +210,7 @@ fn write_frames(
   add: fn([u8]) fails io.Error,
 ) -> u8 {
   claim if succeeds and streams.each_frame returned some(_) { result == exit_damaged }
+  claim if succeeds and streams.skip_partial_frame returned some(_) { result == exit_damaged }
 
   var exit_code = u8(0)
   for edit stream in settled {

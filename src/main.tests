@@ -443,7 +443,9 @@ test "whatever comes before a capture's first frame, I'm asked, and told what's 
     asked = run_command(command, input: input)
     expect asked.exit_code == 3 and asked.stdout == ""
 
-    rest = run_command("{command} --framing counted", input: input[start..])
+    // Line endings stand in for what's left out, so that any later damage keeps its offset.
+    blanked = concat(["\n".repeat(start), input[start..]])
+    rest = run_command("{command} --framing counted", input: blanked)
     expect run_command("{command} --framing counted", input: input)
       == CommandResult { ..rest, exit_code: 1, stderr: late_start_warning(start) + rest.stderr }
   })
@@ -458,5 +460,35 @@ test "a counted stream is never read as lines, wherever in its first frame it st
 
     // One that starts right at a priority can't be told from a line that quotes frames.
     expect listed.starts_with("== -: newline framing") == input.starts_with("<13>")
+  })
+}
+
+test "a late start is looked for in the first 64 KiB, and no more" with scenarios {
+  input = "1".repeat(65536 - 13) + "5 <13>a5 <13>bXX"
+  with_tool(() => {
+    expect run_command("normalize", input: input).exit_code == 3
+    expect run_command("normalize --framing counted", input: input) == CommandResult {
+      exit_code: 1,
+      stdout: "5 <13>a5 <13>b",
+      stderr: late_start_warning(65523)
+        + "logframe: -: expected a count at byte 65537, so the rest of the stream was left out\n",
+    }
+
+    expect run_command("normalize", input: "1{input}").exit_code == 0
+    expect run_command("normalize --framing counted", input: "1{input}").stdout == ""
+  })
+}
+
+test "a pipe that starts cleanly isn't kept waiting for its opening once it's chosen"
+    with scenarios {
+  stream = each("5 <13>aX", "\n<13>")
+  with_tool(() => {
+    process = start_command("normalize --framing counted")
+    for at in 0..stream.size {
+      expect process.wait_for_exit(1s) is none
+      process.type_text(stream[at..at + 1])
+    }
+
+    expect process.wait_for_exit(1s) == 1
   })
 }

@@ -1,18 +1,45 @@
 // Separates an input into its messages, without holding all of it in memory.
 import io
 import ./counted
-import ./framing { Framing }
+import ./framing { Evidence, Framing, opening_size }
 import ./gather { Gatherer }
 import ./pieces
 
-// Why the rest of a counted stream can't be read. Each case holds its frame's offset in bytes.
-pub type Damage = cut_short(Int) | no_count(Int)
+// Why part of a counted stream can't be read. Each case holds its frame's offset in bytes.
+pub type Damage = late_start(Int) | cut_short(Int) | no_count(Int)
 
 pub fn Damage.text(self) -> Text {
   match self {
+    :late_start(at) =>
+      "the first whole message is at byte {at}, so what came before it was left out"
     :cut_short(at) => "the stream ends inside the message at byte {at}, so that one was left out"
     :no_count(at) => "expected a count at byte {at}, so the rest of the stream was left out"
   }
+}
+
+// Waits for a stream's opening, and leaves it to be read.
+pub fn examine(edit reader: io.Reader) -> Evidence {
+  is_all = reader.fill(opening_size + 1) <= opening_size
+  framing.examine(reader.buffered().first_items(opening_size), is_all)
+}
+
+// If a counted stream starts inside a frame, skips to the first whole one.
+pub fn skip_partial_frame(edit reader: io.Reader) -> Damage? {
+  // A slow pipe that starts cleanly isn't kept waiting for the rest of its opening.
+  while not framing.starts_cleanly(reader.buffered()) {
+    if reader.buffered().size > opening_size or not read_more(edit reader) {
+      reader.skip(try examine(edit reader).late_start)
+      return :late_start(reader.position())
+    }
+  }
+
+  none
+}
+
+// Waits for just a byte, since a pipe may go quiet. Returns false at the end of the stream.
+fn read_more(edit reader: io.Reader) -> Bool {
+  available = reader.buffered().size
+  reader.fill(available + 1) > available
 }
 
 // Passes each message to `handle`, with its continuation lines attached, until the stream ends or
@@ -60,8 +87,8 @@ pub fn each_frame<E>(edit reader: io.Reader, handle: fn([u8]) fails E) -> Damage
         reader.skip(frame_size)
       }
       :cut_short(_) => {
-        // The count may be wildly wrong, and a pipe may go quiet, so this waits for just a byte.
-        if reader.fill(available + 1) == available { return :cut_short(reader.position()) }
+        // The count may be wildly wrong, so this doesn't ask for that many bytes.
+        if not read_more(edit reader) { return :cut_short(reader.position()) }
       }
       :no_count => return :no_count(reader.position())
     }

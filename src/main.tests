@@ -492,3 +492,19 @@ test "a pipe that starts cleanly isn't kept waiting for its opening once it's ch
     expect process.wait_for_exit(1s) == 1
   })
 }
+
+const mark = "\u{feff}"
+
+test "a byte-order mark doesn't hide a stream's first count or header" with scenarios {
+  frame = "16 <14>db: up\nagain"
+  with_tool(() => {
+    write_file("a.log", mark + frame)
+    write_file("b.log", "{mark}<11>web: boom\ndetail\n")
+    expect run_command("normalize a.log b.log") == printed("{frame}20 <11>web: boom\ndetail")
+    expect run_command("rejoin", input: "{mark}{frame}oops") == CommandResult {
+      exit_code: 1,
+      stdout: frame,
+      stderr: "logframe: -: expected a count at byte 22, so the rest of the stream was left out\n",
+    }
+  })
+}

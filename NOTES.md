@@ -35,6 +35,7 @@
 8. A piece's header reads as its message's own, or if that can't be repeated, as just its priority.
 9. A stream that's recognized as starting inside a frame is never split at its newlines unless I choose
    that, and I'm told of any text that's left out.
+10. A byte-order mark at a stream's start changes none of its messages.
 
 ## Other rules
 - Streams are written one after another, as they were named, and each one's messages in the order

@@ -52,6 +52,9 @@ logframe: choose with --framing odd.log=counted or --framing odd.log=newline
 Either option can be pasted into a shell as it's printed, and standard input's is `--framing -=KIND`.
 `--framing counted` or `--framing newline` chooses for every stream that isn't named.
 
+All three commands skip one byte-order mark at the very start of each stream, without a warning. It's
+counted in the offsets that they report, but not in the 64 KiB.
+
 ### A capture that starts inside a frame
 If a stream would otherwise be lines, and its first non-empty line has no priority, its first 64 KiB are
 searched for the earliest byte that begins a whole frame with a header, followed by another count and

@@ -3,15 +3,19 @@
 import crc
 import io
 import ./framing { opening_size }
+import ./streams
 
 pub type Bookmark { path: Path, size: Size, opening: Opening }
 
 // Enough about a file's first bytes to tell whether they've changed.
 type Opening { size: Size, checksum: u32 }
 
+fn opening_end(edit reader: io.Reader) -> Size { streams.mark_size(edit reader) + opening_size }
+
 fn Opening.of(edit reader: io.Reader) -> Opening {
-  _ = reader.fill(opening_size)
-  bytes = reader.buffered().first_items(opening_size)
+  end = opening_end(edit reader)
+  _ = reader.fill(end)
+  bytes = reader.buffered().first_items(end)
   Opening { size: bytes.size, checksum: crc.crc32(0, bytes) }
 }
 
@@ -21,7 +25,7 @@ pub fn Bookmark.of(path: Path, edit reader: io.Reader) -> Bookmark? {
   opening = Opening.of(edit reader)
 
   // A file that's made up as it's read, as those in /proc are, doesn't have the size that it gives.
-  if opening.size != min(size, opening_size) { return none }
+  if opening.size != min(size, opening_end(edit reader)) { return none }
   Bookmark { path, size, opening }
 }
 

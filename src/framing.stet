@@ -6,7 +6,7 @@ import ./header
 
 pub type Framing = counted | newline
 
-// How many of a stream's first bytes are examined.
+// How many of a stream's first bytes are examined, after any byte-order mark.
 pub const opening_size = 64 * 1024
 
 // The most bytes in the count of a frame that fits in an opening, with its space.
@@ -190,10 +190,13 @@ fn Evidence.fits_newline(self) -> Bool {
   @line_has_header or not (@counts_hold and @first_has_header)
 }
 
-// Says how each framing reads the opening, for someone who has to choose.
-pub fn Evidence.readings(self) -> Text {
+// Says how each framing reads the opening, for someone who has to choose. `start` is the opening's
+// offset in its stream.
+pub fn Evidence.readings(self, start: Size) -> Text {
   as_lines = @lines.with_noun("line", "lines")
-  if @late_start is some(at) { return "counted messages from byte {at}, or {as_lines}" }
+  if @late_start is some(at) {
+    return "counted messages from byte {start + at}, or {as_lines}"
+  }
 
   ending = if @counts_hold { "" } else { ", and then a count that doesn't fit" }
   "{@frames.with_noun("counted message", "counted messages")}{ending}, or {as_lines}"

@@ -111,6 +111,7 @@ type Stream { input: Input, framing: Framing, bookmark: Bookmark?, held: io.Read
 // Passes each message to `handle`, and reports any damage.
 fn Stream.each_message<E>(edit self, edit exit_code: u8, handle: fn([u8]) fails E) {
   var reader = @held.take() else (@bookmark else panic("a stream is only read once")).reopen()
+  streams.skip_mark(edit reader)
   if @framing is :counted {
     report_damage(@input.name, streams.skip_partial_frame(edit reader), edit exit_code)
   }
@@ -161,10 +162,11 @@ fn detect_or_ask(name: Str, edit reader: io.Reader) -> Framing? {
 
   claim if succeeds and warn called { result is none }
 
-  evidence = streams.examine(edit reader)
+  start = streams.mark_size(edit reader)
+  evidence = streams.examine(edit reader, start)
   if evidence.verdict() is some(detected) { return detected }
 
-  warn("{name} fits both framings: its opening is {evidence.readings()}")
+  warn("{name} fits both framings: its opening is {evidence.readings(start)}")
   warn("choose with {advice(name, :counted)} or {advice(name, :newline)}")
   none
 }
@@ -240,6 +242,7 @@ fn write_rejoined(inputs: [Input], add: fn([u8]) fails io.Error) -> u8 {
     invariant if streams.each_frame returned some(_) { exit_code == exit_damaged }
 
     var reader = io.reader_or_stdin(input.path)
+    streams.skip_mark(edit reader)
     damage = streams.each_frame(edit reader, message => {
       rejoiner.add(message, whole => add(counted.frame(whole)))
     })

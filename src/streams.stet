@@ -5,6 +5,8 @@ import ./framing { Evidence, Framing, opening_size }
 import ./gather { Gatherer }
 import ./pieces
 
+const byte_order_mark = "\u{feff}"
+
 // Why part of a counted stream can't be read. Each case holds its frame's offset in bytes.
 pub type Damage = late_start(Int) | cut_short(Int) | no_count(Int)
 
@@ -17,10 +19,22 @@ pub fn Damage.text(self) -> Text {
   }
 }
 
-// Waits for a stream's opening, and leaves it to be read.
-pub fn examine(edit reader: io.Reader) -> Evidence {
-  is_all = reader.fill(opening_size + 1) <= opening_size
-  framing.examine(reader.buffered().first_items(opening_size), is_all)
+// The size of the byte-order mark that an unread stream begins with, or 0 if it has none.
+pub fn mark_size(edit reader: io.Reader) -> Size {
+  for at, byte in byte_order_mark.bytes {
+    if reader.fill(at + 1) <= at or reader.buffered()[at] != byte { return 0 }
+  }
+
+  byte_order_mark.size
+}
+
+pub fn skip_mark(edit reader: io.Reader) { reader.skip(mark_size(edit reader)) }
+
+// Waits for a stream's opening, which is `start` bytes ahead, and leaves it all to be read.
+pub fn examine(edit reader: io.Reader, start: Size) -> Evidence {
+  end = start + opening_size
+  is_all = reader.fill(end + 1) <= end
+  framing.examine(reader.buffered().first_items(end)[start..], is_all)
 }
 
 // If a counted stream starts inside a frame, skips to the first whole one.
@@ -28,7 +42,7 @@ pub fn skip_partial_frame(edit reader: io.Reader) -> Damage? {
   // A slow pipe that starts cleanly isn't kept waiting for the rest of its opening.
   while not framing.starts_cleanly(reader.buffered()) {
     if reader.buffered().size > opening_size or not read_more(edit reader) {
-      reader.skip(try examine(edit reader).late_start)
+      reader.skip(try examine(edit reader, start: 0).late_start)
       return :late_start(reader.position())
     }
   }

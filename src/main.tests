@@ -598,3 +598,11 @@ test "a mark anywhere else is kept, and so is part of one" with scenarios {
     expect run_command("inspect", input: mark.bytes[..2]).stdout.ends_with("| \\xef\\xbb\n")
   })
 }
+
+test "a trace stays whole if its day isn't padded, or its seconds have a fraction" with scenarios {
+  (first, last) = ("<11>Jan 6 07:14:29.5 web app: boom", "<11>Jan  6 07:14:33.501 web app: \tat y")
+  input = "{first}\n<11>Jan  6 07:14:31.500 web app: \tat x\n{last}\n"
+  with_tool(() => {
+    expect run_command("normalize", input: input) == printed("40 {first}\n\tat x38 {last}")
+  })
+}

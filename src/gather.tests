@@ -246,3 +246,28 @@ test "a Python traceback keeps its last line in a stream that has no headers" {
   expect gathered([heading, "  File a", "KeyError: 1", "next"])
     == ["{heading}\n  File a\nKeyError: 1", "next"]
 }
+
+// Every way to write a time that's this many microseconds after 07:14 on January 6.
+fn spellings(micros: Int) -> List<Text> {
+  exact = "07:14:{(micros / 1_000_000).zero_pad(2)}.{(micros % 1_000_000).zero_pad(6)}"
+  sizes = [8, 10, 11, 12, 13, 14, 15].filter(size => exact[size..].bytes.all(c => c is '.' | '0'))
+  ["6", " 6", "06"].flat_map(day => sizes.map(size => "Jan {day} {exact[..size]}"))
+}
+
+test "a line is attached just if it's within two seconds, however the times are spelled" {
+  first = 29_000_000 + each(0, 1, 50_000, 500_000, 999_999)
+  pause = each(-1, 1) * each(0, 1_999_999, 2_000_000, 2_000_001, 2_100_000)
+  for one in spellings(first) {
+    for other in spellings(first + pause) {
+      lines = ["<11>{one} web app: boom", "<11>{other} web app: \tat a"].list()
+      whole = ["{lines[0]}\n\tat a"].list()
+      expect gathered_texts(lines) == if pause.abs() <= 2_000_000 { whole } else { lines }
+    }
+  }
+}
+
+test "a day's padding makes no difference, even in a timestamp that names no real time" {
+  (one, other) = (each("6", " 6", "06"), each("6", " 6", "06", "7"))
+  found = gathered(["<11>Jan {one} 24:00:00 app: boom", "<11>Jan {other} 24:00:00 app: \tat a"])
+  expect found.size == if other == "7" { 2 } else { 1 }
+}

@@ -55,6 +55,7 @@ test "the text is the end of the message, however its header is damaged" (at: u8
   var message = copy each(
     `<165>1 2003-10-11T22:14:15Z h a 1 m [x k="\]"] text`,
     "<11>Jan  6 07:14:29 web app[42]: text",
+    "<11>Jan 6 07:14:29.123456 web app[42]: text",
   ).bytes
 
   index = Int(at) % message.size
@@ -62,4 +63,32 @@ test "the text is the end of the message, however its header is damaged" (at: u8
   header = parse(message) else return
   expect message.ends_with(header.text)
   _ = moments(header.timestamp)
+}
+
+test "a BSD timestamp is read as it came, however its day is padded and its seconds end" {
+  day = each("6", " 6", "06", "16")
+  timestamp = "{each(months)} {day} 07:14:29{".123456"[..each(0, 2, 3, 4, 5, 6, 7)]}"
+  expect fields("<11>{timestamp} web app[7]: boom") == "11|{timestamp}|web|app|7|||boom"
+  expect fields("<11>{timestamp} app: boom") == "11|{timestamp}||app||||boom"
+}
+
+test "what's nearly a BSD timestamp is text" {
+  nearly = each(
+    "Jan6 07:14:29",
+    "Jan  07:14:29",
+    "Jan   07:14:29",
+    "Jan   6 07:14:29",
+    "Jan  16 07:14:29",
+    "Jan 116 07:14:29",
+    "Jan 6  07:14:29",
+    "Jan 6 7:14:29",
+    "Jan 6 07:14:290",
+    "Jan 6 07:14:29.",
+    "Jan 6 07:14:29,5",
+    "Jan 6 07:14:29.5Z",
+    "Jan 6 07:14:29.1234567",
+    "Jam 6 07:14:29",
+  )
+
+  expect fields("<11>{nearly} web app: boom") == "11|||||||{nearly} web app: boom"
 }

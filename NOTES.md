@@ -15,7 +15,6 @@
 - **Should more traces be put together?** With a header on every line, these stay in shreds, though no
   text is lost:
   - those whose structured data changes, as with `sequenceId`, since attaching would drop that
-  - those whose BSD timestamp has a fraction, or a day that isn't padded, as in `Jan 6`
   - Python's chained exceptions, and the later lines of an exception's own text
   - those interrupted by a counted message that holds a piece's marker, even as a quotation
 - **Is `Jan  6 07:14:29 db app: up` a header, though it has no priority?** Here it isn't, so after a

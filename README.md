@@ -73,7 +73,10 @@ that happen to fit too. And if a capture's first bytes pass for a count, so that
 lines, `counted` reads it from its start.
 
 ## Continuation lines
-A header is a priority such as `<13>`, with any RFC 5424 or BSD fields after it. Within one stream:
+A header is a priority such as `<13>`, with any RFC 5424 or BSD fields after it. A BSD timestamp's day
+needn't be padded, and its seconds may have up to six decimal places, as in `Jan 6 07:14:29.123`.
+
+Within one stream:
 - A line with no header joins the message that got the line before it.
 - A line with a header joins the latest message that has the same header, timestamp aside, if it's
   within two seconds and its text begins with a tab, `#011`, two spaces or `Caused by: `, or ends a

@@ -212,7 +212,7 @@ spec fn is_same_sender(one: Header, other: Header) -> Bool {
 }
 
 fn are_close(earlier: [u8], later: [u8]) -> Bool {
-  if earlier == later { return true }
+  if header.is_same_timestamp(earlier, later) { return true }
   (firsts, seconds) = (header.moments(earlier), header.moments(later))
   firsts.any(first => seconds.any(second => -max_pause <= second - first <= max_pause))
 }

@@ -6,7 +6,7 @@ const digits = ascii_set("0123456789")
 const visible = ascii_set_where(c => c is '!'..='~')
 const tag_bytes = ascii_set_where(c => c is '!'..='~' and c is not '[' | ']' | ':')
 const months = ["Jan", "Feb", "Mar", "Apr", "May", "Jun", "Jul", "Aug", "Sep", "Oct", "Nov", "Dec"]
-const bsd_timestamp_size = "Jan  6 07:14:29".size
+const max_fraction_digits = 6
 
 pub type Priority = Int where 0 <= it <= 191
 
@@ -87,14 +87,16 @@ pub fn word_end(message: [u8], at: Size) -> Size {
 // every midnight that there can be.
 pub fn moments(timestamp: [u8]) -> List<Moment> {
   if time.parse(timestamp) is some(moment) { return [moment] }
-  if not is_bsd_timestamp(timestamp) { return [] }
-  [2000, 2001].filter_map(year => bsd_moment(timestamp, year))
+  (bsd, _) = read_bsd_time(timestamp) else return []
+  [2000, 2001].filter_map(year => bsd.moment_in(year))
 }
 
-fn bsd_moment(timestamp: [u8], year: Int) -> Moment? {
-  month = 1 + (try months.find_where(name => timestamp.starts_with(name)))
-  day = try timestamp[4..6].trim().parse_digits(10)
-  time.parse(concat(["{year}-{month.zero_pad(2)}-{day.zero_pad(2)}T", timestamp[7..], "Z"]))
+// Whether two timestamps are the same but for a day's padding. They needn't name a real time.
+pub fn is_same_timestamp(one: [u8], other: [u8]) -> Bool {
+  if one == other { return true }
+  (first, _) = read_bsd_time(one) else return false
+  (second, _) = read_bsd_time(other) else return false
+  first == second
 }
 
 // 1 TIMESTAMP HOST APP PROCESS MESSAGE-ID STRUCTURED-DATA TEXT
@@ -174,26 +176,42 @@ fn parse_bsd(priority: Priority, after_priority: [u8]) -> Header {
 fn read_bsd_timestamp(bytes: [u8]) -> ([u8], [u8])? {
   claim if result is some((_, rest)) { is_clean_end(rest, bytes) }
 
-  is_bsd = is_bsd_timestamp(bytes.first_items(bsd_timestamp_size))
-  end = if is_bsd { bsd_timestamp_size } else { bytes.skip(0, visible) }
-  if not is_bsd and time.parse(bytes[..end]) is none { return none }
+  bsd = read_bsd_time(bytes)
+  end = if bsd is some((_, size)) { size } else { bytes.skip(0, visible) }
+  if bsd is none and time.parse(bytes[..end]) is none { return none }
   (bytes[..end], try bytes[end..].strip_prefix(" "))
 }
 
-fn is_bsd_timestamp(bytes: [u8]) -> Bool {
-  if bytes.size != bsd_timestamp_size { return false }
-  for at, expected in " _9 99:99:99".bytes {
-    byte = bytes[3 + at]
-    fits = match expected {
-      '9' => byte.is_digit()
-      '_' => byte.is_digit() or byte == ' '
-      else => byte == expected
-    }
+type BsdTime { month: Int, day: Int, time_of_day: [u8] }
 
-    if not fits { return false }
+// Reads `Jan  6 07:14:29`, whose day needn't be padded and whose seconds may have a fraction, and
+// returns it with its size.
+fn read_bsd_time(bytes: [u8]) -> (BsdTime, Size)? {
+  if bytes.get(3) != ' ' { return none }
+
+  day_end = if bytes.get(5) == ' ' { 5 } else { 6 }
+  var end = day_end
+  for expected in " 99:99:99".bytes {
+    byte = try bytes.get(end)
+    fits = if expected == '9' { byte.is_digit() } else { byte == expected }
+    if not fits { return none }
+    end += 1
   }
 
-  months.any(name => bytes.starts_with(name))
+  if bytes[end..].strip_prefix(".") is some(fraction) {
+    places = fraction.skip(0, digits)
+    if not 1 <= places <= max_fraction_digits { return none }
+    end += 1 + places
+  }
+
+  month = 1 + (try months.find_where(name => bytes.starts_with(name)))
+  day_start = if bytes[4] == ' ' { 5 } else { 4 }
+  day = try bytes[day_start..day_end].parse_digits(10)
+  (BsdTime { month, day, time_of_day: bytes[day_end + 1..end] }, end)
+}
+
+fn BsdTime.moment_in(self, year: Int) -> Moment? {
+  time.parse(concat(["{year}-{@month.zero_pad(2)}-{@day.zero_pad(2)}T", @time_of_day, "Z"]))
 }
 
 // Reads `app: ` or `app[process]: `, and returns those two and the text after them.

@@ -41,6 +41,7 @@ test "a header with no space after it doesn't run into the marker" {
 table Start | text: Str {
   priority  | "<11>"
   bsd_time  | "<11>Jan  6 07:14:29"
+  fraction  | "<11>Jan 6 07:14:29.5"
   bsd_host  | "<11>Jan  6 07:14:29 web"
   bsd_app   | "<11>Jan  6 07:14:29 web app"
   iso_time  | "<11>2027-01-06T07:14:29Z"

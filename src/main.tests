@@ -606,3 +606,28 @@ test "a trace stays whole if its day isn't padded, or its seconds have a fractio
     expect run_command("normalize", input: input) == printed("40 {first}\n\tat x38 {last}")
   })
 }
+
+test "another sender's line isn't glued to a message for lack of a priority" with scenarios {
+  (web, db) = ("<11>Jan  6 07:14:29 web app: boom", "Jan  6 07:14:29 db pg: up\ndetail")
+  with_tool(() => {
+    expect run_command("normalize", input: "{web}\n{db}\n<11>Jan  6 07:14:30 web app: \tat x\n")
+      == printed("39 {web}\n\tat x32 {db}")
+  })
+}
+
+test "inspect shows no header for a line that has no priority" with scenarios {
+  input = "<11>Jan 6 07:14:29 web app: boom\n<11>Jan 6 07:14:29 web app: \tat x\n"
+    + "Jan 6 07:14:29.25 db pg[7]: up\n"
+  listed = """
+    == -: newline framing
+    user.err  time=Jan 6 07:14:29  host=web  app=app
+      | boom
+      | \tat x
+    (no header)
+      | Jan 6 07:14:29.25 db pg[7]: up
+    """
+
+  with_tool(() => {
+    expect run_command("inspect", input: input) == printed("{listed}\n")
+  })
+}

@@ -271,3 +271,58 @@ test "a day's padding makes no difference, even in a timestamp that names no rea
   found = gathered(["<11>Jan {one} 24:00:00 app: boom", "<11>Jan {other} 24:00:00 app: \tat a"])
   expect found.size == if other == "7" { 2 } else { 1 }
 }
+
+test "a line that names its time, host and app begins a message, whatever comes before it" {
+  stamp = each("Jan  6 07:14:00", "Jan 6 07:14:00.25", "2027-01-06T07:14:00+01:00")
+  line = "{stamp} {each("web", "fe80::1")} {each("app: up", "app[7]:up", "app:", "app: \tat a")}"
+  prefix = each(from("web app", ""), "Jan  6 07:14:00 web app: ", "")
+  before = each(["{prefix}boom"].list(), ["{prefix}{heading}", "  File a"].list())
+  expect gathered_texts(before + [line]) == [before.join("\n"), line]
+}
+
+test "a line that lacks its time, its host or its app is still a continuation" {
+  line = each(
+    "db pg: up",
+    "Jan  6 07:14:29",
+    "Jan  6 07:14:29 pg: up",
+    "Jan  6 07:14:29 pg: state: up",
+    "Jan  6 07:14:29 - pg: up",
+    "Jan  6 07:14:29 db is up",
+    "Jan  6 07:14:29 db pg:up",
+    " Jan  6 07:14:29 db pg: up",
+  )
+
+  expect gathered(["<11>boom", line]) == ["<11>boom\n{line}"]
+}
+
+table Kind     | text: Str                    | is_alone: Bool {
+  with_header  | "<11>boom"                   | false
+  names_sender | "Jan  6 07:14:29 db pg: up"  | false
+  plain        | "detail"                     | false
+  indented     | "\tat a"                     | false
+  piece        | "<11>[piece 1/2 00000000] a" | true
+  bare_piece   | "[piece 1/2 00000000] a"     | true
+}
+
+test "matches a model of which message gets a line with no header" (kinds: [Kind]) {
+  var model = List<Text>(), began = 0
+  for at, kind in kinds {
+    takes_plain = kinds[began] is :with_header | :names_sender
+      and kinds[..began + 1].any(earlier => earlier is :with_header | :piece)
+    joins = match kind {
+      :plain => takes_plain
+      :indented => at > 0 and not kinds[began].is_alone
+      else => false
+    }
+
+    if joins {
+      model[model.size - 1].add("\n{kind.text}")
+    } else {
+      model.push(kind.text)
+      began = at
+    }
+  }
+
+  lines = kinds.map(kind => Line { bytes: kind.text.bytes, is_alone: kind.is_alone })
+  expect gather_all(lines).0.map(message => message.utf8_lossy()) == model
+}

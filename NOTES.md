@@ -35,6 +35,7 @@
 9. A stream that's recognized as starting inside a frame is never split at its newlines unless I choose
    that, and I'm told of any text that's left out.
 10. A byte-order mark at a stream's start changes none of its messages.
+11. A line that names its own time, host and app is never attached to another sender's message.
 
 ## Other rules
 - Streams are written one after another, as they were named, and each one's messages in the order
@@ -50,6 +51,7 @@
   skipped.
 - Before a stream's first header, each line is a message of its own, with no header added, unless it's
   empty or looks like part of a trace. Empty lines at the very start are dropped.
+- A line with no priority may give its time in RFC 3339, as a BSD header may. A host of `-` is no host.
 - Two BSD timestamps are within two seconds if they could be in some year, so March 1 always follows
   February 28. Two lines that both lack a timestamp count as close.
 - A Python traceback ends with the first line after its frames that's no further in than its heading.

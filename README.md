@@ -78,6 +78,9 @@ needn't be padded, and its seconds may have up to six decimal places, as in `Jan
 
 Within one stream:
 - A line with no header joins the message that got the line before it.
+- But one that begins with a timestamp, a host and a tag, as in `Jan  6 07:14:29 db pg[7]: up`, always
+  begins a message of its own. No priority is added, and `inspect` shows `(no header)`. Once the stream
+  has had a header, the other lines with no header that follow it join it.
 - A line with a header joins the latest message that has the same header, timestamp aside, if it's
   within two seconds and its text begins with a tab, `#011`, two spaces or `Caused by: `, or ends a
   Python traceback. Other senders' messages may come in between.

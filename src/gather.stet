@@ -16,6 +16,7 @@ pub type Gatherer {
   emitted: Int = 0,                    // the number of the first waiting message
   current: Int? = none,                // the message that got the previous line
   latest: Map<List<u8>, Int> = Map(),  // each sender's latest waiting message
+  has_had_header: Bool = false,
 }
   claim every key, number in @latest {
     0 <= number - @emitted < @waiting.size and @waiting.items()[number - @emitted].sender == key
@@ -47,7 +48,7 @@ spec fn takes_in(was: [List<u8>], now: [List<u8>], line: [u8], at: Int) -> Bool 
 
 type Owner {
   message: List<u8>,
-  has_header: Bool = false,
+  takes_bare_lines: Bool = false,  // whatever their shape
   sender: List<u8>? = none,
   timestamp: List<u8> = [],  // from the latest line that had a header
   // A counted sender may end each line with a newline, and then no other is needed after it.
@@ -100,6 +101,7 @@ pub fn Gatherer.add<E>(edit self, line: [u8], emit: fn([u8]) fails E) {
 pub fn Gatherer.add_alone<E>(edit self, message: [u8], emit: fn([u8]) fails E) {
   while not @waiting.is_empty() { @emit_first(emit) }
   @current = none
+  if header.is_present(message) { @has_had_header = true }
   emit(message)
 }
 
@@ -118,10 +120,18 @@ fn Gatherer.add_bare(edit self, line: [u8]) {
 
   claim @emitted == old @emitted
 
+  // A line that names its own sender changes no other message.
+  claim if header.names_its_sender(line) { @messages() == (old self).messages() + [line] }
+
+  if header.names_its_sender(line) {
+    @begin(Owner { ..Owner(line, line), takes_bare_lines: @has_had_header })
+    return
+  }
+
   if @current is some(number) {
     // Until a stream has had a header, only a stack trace's own shape shows what belongs together.
     edit owner = @waiting[number - @emitted]
-    if owner.has_header or line.is_empty() or owner.trace_goes_on(line) {
+    if owner.takes_bare_lines or line.is_empty() or owner.trace_goes_on(line) {
       owner.attach(line)
       return
     }
@@ -144,6 +154,7 @@ fn Gatherer.add_with_header(edit self, line: [u8], parsed: Header) {
       and is_same_sender(first, parsed)
   }
 
+  @has_had_header = true
   sender = sender_of(parsed)
   if sender is some(key) and @latest.get(key) is some(number) {
     edit owner = @waiting[number - @emitted]
@@ -161,7 +172,7 @@ fn Gatherer.add_with_header(edit self, line: [u8], parsed: Header) {
 
   @begin(Owner {
     ..Owner(line, parsed.text),
-    has_header: true,
+    takes_bare_lines: true,
     sender,
     timestamp: parsed.timestamp,
   })

@@ -63,6 +63,15 @@ pub fn parse(message: [u8]) -> Header? {
 
 pub fn is_present(message: [u8]) -> Bool { read_priority(message) is not none }
 
+// Whether a line with no priority begins with a BSD header's timestamp, host and tag.
+pub fn names_its_sender(line: [u8]) -> Bool {
+  // Few lines have a timestamp, and the others aren't worth searching for a tag.
+  if read_bsd_timestamp(line) is none { return false }
+
+  found = parse_bsd(0, line)
+  not found.host.is_empty() and not found.app.is_empty()
+}
+
 // Returns the priority, and what follows it.
 pub fn read_priority(message: [u8]) -> (Priority, [u8])? {
   claim if result is some((_, rest)) { is_clean_end(rest, message) }

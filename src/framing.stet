@@ -132,7 +132,7 @@ fn find_frames(opening: [u8]) -> Size? {
   claim every at in 0..(result else opening.size) { not begins_two_frames(opening[at..]) }
 
   for at in 0..opening.size {
-    if begins_two_frames(opening[at..]) { return at }
+    if opening[at].is_digit() and begins_two_frames(opening[at..]) { return at }
   }
 
   none

@@ -223,9 +223,10 @@ spec fn is_same_sender(one: Header, other: Header) -> Bool {
 }
 
 fn are_close(earlier: [u8], later: [u8]) -> Bool {
-  if header.is_same_timestamp(earlier, later) { return true }
+  if earlier == later { return true }
   (firsts, seconds) = (header.moments(earlier), header.moments(later))
   firsts.any(first => seconds.any(second => -max_pause <= second - first <= max_pause))
+    or header.is_same_bsd_time(earlier, later)
 }
 
 // One space isn't enough, since many senders begin every text with one. #011 is how rsyslog

@@ -6,6 +6,7 @@ const digits = ascii_set("0123456789")
 const visible = ascii_set_where(c => c is '!'..='~')
 const tag_bytes = ascii_set_where(c => c is '!'..='~' and c is not '[' | ']' | ':')
 const months = ["Jan", "Feb", "Mar", "Apr", "May", "Jun", "Jul", "Aug", "Sep", "Oct", "Nov", "Dec"]
+const month_size = 3
 const max_fraction_digits = 6
 
 pub type Priority = Int where 0 <= it <= 191
@@ -96,16 +97,13 @@ pub fn word_end(message: [u8], at: Size) -> Size {
 // every midnight that there can be.
 pub fn moments(timestamp: [u8]) -> List<Moment> {
   if time.parse(timestamp) is some(moment) { return [moment] }
-  (bsd, _) = read_bsd_time(timestamp) else return []
+  bsd = BsdTime.read(timestamp) else return []
   [2000, 2001].filter_map(year => bsd.moment_in(year))
 }
 
-// Whether two timestamps are the same but for a day's padding. They needn't name a real time.
-pub fn is_same_timestamp(one: [u8], other: [u8]) -> Bool {
-  if one == other { return true }
-  (first, _) = read_bsd_time(one) else return false
-  (second, _) = read_bsd_time(other) else return false
-  first == second
+// Whether two BSD timestamps are the same but for a day's padding. They needn't name a real time.
+pub fn is_same_bsd_time(one: [u8], other: [u8]) -> Bool {
+  BsdTime.read(one) is some(first) and BsdTime.read(other) == first
 }
 
 // 1 TIMESTAMP HOST APP PROCESS MESSAGE-ID STRUCTURED-DATA TEXT
@@ -185,38 +183,51 @@ fn parse_bsd(priority: Priority, after_priority: [u8]) -> Header {
 fn read_bsd_timestamp(bytes: [u8]) -> ([u8], [u8])? {
   claim if result is some((_, rest)) { is_clean_end(rest, bytes) }
 
-  bsd = read_bsd_time(bytes)
-  end = if bsd is some((_, size)) { size } else { bytes.skip(0, visible) }
-  if bsd is none and time.parse(bytes[..end]) is none { return none }
+  bsd_size = bsd_timestamp_size(bytes)
+  end = bsd_size else bytes.skip(0, visible)
+  if bsd_size is none and time.parse(bytes[..end]) is none { return none }
   (bytes[..end], try bytes[end..].strip_prefix(" "))
+}
+
+// The size of the timestamp that `bytes` begin with, if it's like `Jan  6 07:14:29`. Its day
+// needn't be padded, and its seconds may have a fraction.
+fn bsd_timestamp_size(bytes: [u8]) -> Size? {
+  claim if result is some(size) { size <= bytes.size }
+
+  end = try (shape_end(bytes, " _9 99:99:99") else shape_end(bytes, " 9 99:99:99"))
+  if not months.any(name => bytes.starts_with(name)) { return none }
+
+  fraction = bytes[end..].strip_prefix(".") else return end
+  places = fraction.skip(0, digits)
+  if 1 <= places <= max_fraction_digits { end + 1 + places } else { none }
+}
+
+// Where this shape ends, if it's what follows a month's name. In it, 9 is a digit, and _ is a digit
+// or a space.
+inline fn shape_end(bytes: [u8], shape: [u8]) -> Size? {
+  found = try bytes.slice(month_size, month_size + shape.size)
+  for at, expected in shape {
+    byte = found[at]
+    fits = match expected {
+      '9' => byte.is_digit()
+      '_' => byte.is_digit() or byte == ' '
+      else => byte == expected
+    }
+
+    if not fits { return none }
+  }
+
+  month_size + shape.size
 }
 
 type BsdTime { month: Int, day: Int, time_of_day: [u8] }
 
-// Reads `Jan  6 07:14:29`, whose day needn't be padded and whose seconds may have a fraction, and
-// returns it with its size.
-fn read_bsd_time(bytes: [u8]) -> (BsdTime, Size)? {
-  if bytes.get(3) != ' ' { return none }
+fn BsdTime.read(timestamp: [u8]) -> BsdTime? {
+  if bsd_timestamp_size(timestamp) != timestamp.size { return none }
 
-  day_end = if bytes.get(5) == ' ' { 5 } else { 6 }
-  var end = day_end
-  for expected in " 99:99:99".bytes {
-    byte = try bytes.get(end)
-    fits = if expected == '9' { byte.is_digit() } else { byte == expected }
-    if not fits { return none }
-    end += 1
-  }
-
-  if bytes[end..].strip_prefix(".") is some(fraction) {
-    places = fraction.skip(0, digits)
-    if not 1 <= places <= max_fraction_digits { return none }
-    end += 1 + places
-  }
-
-  month = 1 + (try months.find_where(name => bytes.starts_with(name)))
-  day_start = if bytes[4] == ' ' { 5 } else { 4 }
-  day = try bytes[day_start..day_end].parse_digits(10)
-  (BsdTime { month, day, time_of_day: bytes[day_end + 1..end] }, end)
+  month = 1 + (try months.find_where(name => timestamp.starts_with(name)))
+  (day, time_of_day) = timestamp[month_size..].trim_start().cut(' ')
+  BsdTime { month, day: try day.parse_digits(10), time_of_day: try time_of_day }
 }
 
 fn BsdTime.moment_in(self, year: Int) -> Moment? {

@@ -10,9 +10,11 @@ PIECE = re.compile(rb"(.*?)\[piece (\d+)/(\d+) ([0-9a-f]{8})\] (.*)", re.S)
 rng = random.Random(1)
 
 
-def run(*arguments, stdin=b""):
+def run(*arguments, stdin=b"", exit_code=0):
     command = [os.environ["PROGRAM"], *arguments]
-    return subprocess.run(command, input=stdin, stdout=subprocess.PIPE, check=True).stdout
+    ended = subprocess.run(command, input=stdin, stdout=subprocess.PIPE)
+    assert ended.returncode == exit_code
+    return ended.stdout
 
 
 def counted(messages):
@@ -73,3 +75,13 @@ for limit in [64, 100, 1024, 65536]:
     divided = run("normalize", "--limit", str(limit), "lines", "-", stdin=counted(whole))
     assert receive(divided, limit) == traces + whole
     assert run("rejoin", stdin=divided) == counted(traces + whole)
+
+# A long capture begins with a byte-order mark and then the end of a frame, which is all digits.
+capture = b"\xef\xbb\xbf" + b"9" * 60_000 + counted(traces)
+with open("capture", "wb") as file:
+    file.write(capture)
+
+for name in ["capture", "-"]:
+    assert run("normalize", name, stdin=capture, exit_code=3) == b""
+    chosen = run("normalize", "--framing", "counted", name, stdin=capture, exit_code=1)
+    assert receive(chosen, 1024) == traces

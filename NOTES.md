@@ -1,27 +1,7 @@
 # Notes
 
 ## Open questions about the spec
-- **Does the limit include a frame's count?** Here it does, along with the space after it, so the
-  output suits a receiver that measures either way.
-- **What is a character?** Here it's one UTF-8 code point. A letter and its combining accent, or the
-  parts of a compound emoji, may land in different pieces.
-- **Can a line that has a header of its own be a continuation?** Here it can, since many senders put
-  a header on every line of a stack trace. Its timestamp is then dropped, and nothing else.
-- **How does the command ask for a choice?** It shows both readings, writes nothing, and exits. The
-  choice is an option on the next run, so it works the same in a script and at a terminal.
-- **What if every line begins with a large number and then a header,** as in `1736147669 <13>a`? Up
-  to 64 KiB of that gets the question. More is read as counted, and reported as damaged. It could ask
-  there too, but then so it would for any first message over 64 KiB that has newlines.
-- **Should more traces be put together?** With a header on every line, these stay in shreds, though no
-  text is lost:
-  - those whose structured data changes, as with `sequenceId`, since attaching would drop that
-  - Python's chained exceptions, and the later lines of an exception's own text
-  - those interrupted by a counted message that holds a piece's marker, even as a quotation
-- **Is `Jan  6 07:14:29 db app: up` a header, though it has no priority?** Here it isn't, so after a
-  stream's first header, it's attached to the message before it, whoever sent that.
-- **Is the command meant for a pipe that never ends?** Here it isn't. If it's stopped by a signal, the
-  messages that it holds are lost, up to 1,000 of them, and only the exit code says so. It could write
-  them after a pause or a signal, which would split a trace that's still arriving.
+None.
 
 ## Rules that must always hold
 1. Nothing that my receiver is sent exceeds its limit.
@@ -45,6 +25,10 @@
 - A stream also counts as fitting both framings if it begins like a counted one, has newlines, and
   its counts go wrong before any has led to a second header.
 - A lone frame with no header, such as `11 apples sold`, fits both framings, with or without a newline.
+- To show that a stream starts inside a frame, the second frame needs only its count and priority in
+  the first 64 KiB. It may be cut short, or its count wrong, and that's then reported too.
+- With `counted` chosen, a pipe that begins with neither a header nor a count and a header isn't read
+  until it ends or 64 KiB have arrived, since it may start inside a frame.
 - In a newline stream, CR LF ends a line as LF does, and the last line needs neither. Lines are joined
   with LF.
 - A newline that's inside a count is kept, even at the message's end. Line endings between frames are

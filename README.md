@@ -11,6 +11,7 @@ Build it with `stet build -o logframe`.
     logframe inspect [--framing [FILE=]KIND] [FILE...]
 
 With no FILE, or `-`, it reads standard input. The limit is 1024 unless you give one, and at least 64.
+It includes a frame's count, and the space after that.
 
 ```console
 $ printf '<11>Jan  6 07:14:29 web app: boom\n  at Shop.pay(Shop.java:12)\n  at Shop.main(Shop.java:3)\n' > web.log
@@ -52,6 +53,9 @@ logframe: choose with --framing odd.log=counted or --framing odd.log=newline
 Either option can be pasted into a shell as it's printed, and standard input's is `--framing -=KIND`.
 `--framing counted` or `--framing newline` chooses for every stream that isn't named.
 
+Choose `newline` for lines that each begin with a large number and a header, such as `1736147669 <13>a`.
+Over 64 KiB of those is taken for a counted stream without asking, and reported as damaged.
+
 All three commands skip one byte-order mark at the very start of each stream, without a warning. It's
 counted in the offsets that they report, but not in the 64 KiB.
 
@@ -83,13 +87,21 @@ Within one stream:
   has had a header, the other lines with no header that follow it join it.
 - A line with a header joins the latest message that has the same header, timestamp aside, if it's
   within two seconds and its text begins with a tab, `#011`, two spaces or `Caused by: `, or ends a
-  Python traceback. Other senders' messages may come in between.
+  Python traceback. Other senders' messages may come in between. Its timestamp is dropped.
+
+With a header on every line, these traces stay in shreds, though no text is lost:
+- those whose structured data changes, as with `sequenceId`, since attaching would drop that
+- Python's chained exceptions, and the later lines of an exception's own text
+- those interrupted by a counted message that holds a piece's marker, even as a quotation
 
 A message is held until 1,000 more have begun or its stream ends, so the output of a slow pipe lags.
+**A signal loses the messages that are held,** and only the exit code says so. So don't feed it a pipe
+that never ends, such as `tail -f`.
 
 ## Pieces
 Each piece repeats the message's header, or just its priority if there's no room for that, and then has
-`[piece NUMBER/TOTAL CRC-32] ` and some of the text.
+`[piece NUMBER/TOTAL CRC-32] ` and some of the text. No piece cuts a character, which is one UTF-8
+code point, so a letter and its combining accent may land in different pieces.
 `rejoin` takes pieces in any order. Those that it can't rejoin are reported, and passed on.
 
 ## What's proved
@@ -117,6 +129,8 @@ Each proof covers the calls that return, so none rules out a panic or running ou
   lines. A line's text is what follows its header. Which bytes are the header is only tested.
 - A line with a header only joins a message that began with the same header, timestamp aside. The two
   seconds, what looks like a continuation, and which message gets a line with no header are only tested.
+- A line with no priority that's found to name its time, host and app begins a message, and changes no
+  other. Recognizing such a line is only tested.
 
 **Framing**
 - A complete counted frame is read whole, whatever newlines it holds, and one that has only partly
@@ -126,12 +140,17 @@ Each proof covers the calls that return, so none rules out a panic or running ou
   tested.
 - A stream is only judged to be counted if a header was found after a count, or two whole frames were.
   Finding those is only tested.
+- An opening is never judged to be lines if a frame and then a count, both with headers, begin at any of
+  its bytes, unless its first non-empty line has a priority. The search returns the earliest such byte.
+  Recognizing that pair and that line, and reading on from the byte, are only tested.
 - If it asks for a choice, `normalize` and `inspect` write no output. If a counted stream is found to
-  be damaged, `normalize` and `rejoin` don't exit with 0.
+  be damaged, `normalize` and `rejoin` don't exit with 0. Nor does `normalize` if it reports skipping
+  to a stream's first whole frame.
 
 **Where the proofs stop.** The functions in src/proofs/ drive the same code as the commands do, but on
 lists in memory. Reading files and pipes, passing each stage's results to the next, keeping streams
-apart and writing the output are only tested, as are the command line, its advice and `inspect`'s listing.
+apart and writing the output are only tested, as are byte-order marks, the command line, its advice
+and `inspect`'s listing.
 
 **Checked as it runs.** Before a header is repeated in pieces, it's parsed with the start of a marker
 after it, to see that it reads the same. That each whole piece then does is only tested. `rejoin` checks

@@ -9,13 +9,18 @@ None.
 3. Rejoining gives me back each message exactly, or tells me that it can't.
 4. A newline inside a counted message never splits it.
 5. When a stream fits both framings, I'm asked, and nothing is written until I've chosen.
-6. A line is never attached to another stream's message, or against what its header says.
+6. A line is never attached to another stream's message, or against what its header says, apart from
+   the elements that my rules ignore.
 7. No log text is lost unless I'm told.
 8. A piece's header reads as its message's own, or if that can't be repeated, as just its priority.
 9. A stream that's recognized as starting inside a frame is never split at its newlines unless I choose
    that, and I'm told of any text that's left out.
 10. A byte-order mark at a stream's start changes none of its messages.
 11. A line that names its own time, host and app is never attached to another sender's message.
+12. Whatever my rules say, each line's text comes out once, after its message's earlier lines, and a
+    line with a header never joins another stream's, host's or app's message.
+13. A line that a `starts` rule decides always begins a message.
+14. With no rules, every answer is as it was before there were rules.
 
 ## Other rules
 - Streams are written one after another, as they were named, and each one's messages in the order
@@ -36,10 +41,12 @@ None.
 - Before a stream's first header, each line is a message of its own, with no header added, unless it's
   empty or looks like part of a trace. Empty lines at the very start are dropped.
 - A line with no priority may give its time in RFC 3339, as a BSD header may. A host of `-` is no host.
-- Two BSD timestamps are within two seconds if they could be in some year, so March 1 always follows
+- Two BSD timestamps are within the pause if they could be in some year, so March 1 always follows
   February 28. Two lines that both lack a timestamp count as close.
+- A pause is measured from the message's latest line that had a header, forward or back. Fractions of a
+  second count, so `pause 0` only joins lines with the very same time.
 - A Python traceback ends with the first line after its frames that's no further in than its heading.
-  So one that has lost its last line takes the sender's next.
+  So one that has lost its last line takes the sender's next, unless a `starts` rule decides that.
 - A line whose header names neither a host nor an app is never attached to another message.
 - After a wrong count, the rest of that stream is left out, since a guess could split a message. So is
   a last message that's cut short. Both are reported with their byte offset, counted from 0.
@@ -54,4 +61,10 @@ None.
 - `rejoin` reads only counted streams, and attaches no lines. It writes a message when its last piece
   arrives, and leftover pieces at the end.
 - `-o` replaces its file all at once, and refuses a file that's an input, even as standard input.
-- A pipe can only be named once, by whatever name.
+- A pipe can only be named once, by whatever name, whether as a stream or as the rules file.
+- The rules are read before any stream, so a bad rule is reported in place of a question about framing.
+- In a set, a `-` that's first, last or right after a range is literal. A `]` always needs its `\`.
+- A pattern may hold bytes that aren't UTF-8. Each matches only itself, and in a range they come after
+  every real character.
+- A space or a tab ends a rule's host or app even after a `\`, and quotes there are literal.
+- Anything after a rule's value is an extra field, even if it begins with `#`.

@@ -197,7 +197,7 @@ fn Gatherer.emit_first<E>(edit self, emit: fn([u8]) fails E) {
 fn sender_of(line: Header) -> List<u8>? {
   claim if result is some(key) { key == key_of(line) }
 
-  if line.host.is_empty() and line.app.is_empty() { return none }
+  if not line.names_host_or_app() { return none }
 
   var key: List<u8> = [u8(line.priority)]
   for field in [line.host, line.app, line.process, line.message_id, line.structured_data] {

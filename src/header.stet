@@ -23,6 +23,8 @@ pub data Header {
   text: [u8],  // the rest of the message
 }
 
+pub fn Header.names_host_or_app(self) -> Bool { not (@host.is_empty() and @app.is_empty()) }
+
 // Whether `rest` is an end of `bytes`, and doesn't begin inside a character.
 pub spec fn is_clean_end(rest: [u8], bytes: [u8]) -> Bool {
   bytes.ends_with(rest) and not cuts.cuts_character(bytes, bytes.size - rest.size)

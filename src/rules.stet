@@ -1,0 +1,107 @@
+// The user's own continuation rules: reading their file, and what they say about a line.
+import ./header { Header }
+import ./pattern { Pattern, PatternMistake }
+
+const blanks = ascii_set(" \t")
+
+// In the order of their file.
+pub type Rules { list: List<Rule> = [] }
+
+type Rule { line_number: Int, host: Pattern, app: Pattern, action: Action }
+type Action = decide(Verdict, Pattern)
+
+pub type Verdict = starts | continues
+
+// What a rule said of a line, and where that rule is in its file.
+pub data Decision { verdict: Verdict, line_number: Int }
+
+pub data BadRule { line_number: Int, problem: Text }
+
+table Mistake    | message: Str {
+  missing_field  | "missing field: a rule has a host, an app, a kind and a value"
+  extra_field    | "extra field after the value"
+  unknown_kind   | "unknown kind: expected starts or continues"
+  missing_quotes | "missing quotes around the pattern"
+}
+
+pub fn Rules.new() -> Rules { Rules {} }
+
+// What the first `starts` or `continues` rule that applies to a line and matches it says.
+pub fn Rules.decision(self, line: Header) -> Decision? {
+  for rule in @list {
+    if rule.action is :decide(verdict, pattern)
+        and rule.applies_to(line)
+        and pattern.matches(first_line(line.text)) {
+      return Decision { verdict, line_number: rule.line_number }
+    }
+  }
+
+  none
+}
+
+fn Rule.applies_to(self, line: Header) -> Bool {
+  line.names_host_or_app() and @host.matches(line.host) and @app.matches(line.app)
+}
+
+fn first_line(text: [u8]) -> [u8] {
+  (first, some(_)) = text.cut('\n') else return text
+  first.strip_suffix("\r") else first
+}
+
+// Fails with the first bad rule.
+pub fn Rules.read(file: [u8]) -> Rules {
+  var list = List<Rule>(), line_number = 0
+  for line in (file.strip_prefix("\u{feff}") else file).split('\n') {
+    line_number += 1
+    fields = (line.strip_suffix("\r") else line).trim_chars(blanks)
+    if fields.is_empty() or fields.starts_with("#") { continue }
+
+    rule = Rule.read(fields, line_number) catch e {
+      problem = match e {
+        Mistake(mistake) => mistake.message
+        PatternMistake(mistake) => mistake.message
+      }
+
+      fail BadRule { line_number, problem }
+    }
+
+    list.push(rule)
+  }
+
+  Rules { list }
+}
+
+fn Rule.read(fields: [u8], line_number: Int) -> Rule {
+  (host, after_host) = cut_field(fields)
+  (app, after_app) = cut_field(after_host)
+  (kind, value) = cut_field(after_app)
+  if value.is_empty() { fail Mistake.missing_field }
+
+  Rule {
+    line_number,
+    host: Pattern.read(host),
+    app: Pattern.read(app),
+    action: Action.read(kind, value),
+  }
+}
+
+fn Action.read(kind: [u8], value: [u8]) -> Action {
+  match kind {
+    "starts" => :decide(:starts, read_quoted(value))
+    "continues" => :decide(:continues, read_quoted(value))
+    else => fail Mistake.unknown_kind
+  }
+}
+
+fn read_quoted(value: [u8]) -> Pattern {
+  opened = value.strip_prefix("\"") else fail Mistake.missing_quotes
+  (source, some(rest)) = opened.cut_last('"') else fail Mistake.missing_quotes
+  if not rest.is_empty() { fail Mistake.extra_field }
+  Pattern.read(source)
+}
+
+// Returns the first field, and the others.
+fn cut_field(fields: [u8]) -> ([u8], [u8]) {
+  end = fields.find_in(blanks) else fields.size
+  (fields[..end], fields[end..].trim_start_chars(blanks))
+}

@@ -2,6 +2,7 @@
 part proofs/gather
 
 import ./header { Header }
+import ./rules { Rules, Verdict }
 import ./traceback { Traceback }
 
 // How many messages are held back in case more of their lines arrive. This bounds the memory used.
@@ -12,6 +13,7 @@ const max_pause = 2s
 
 // Messages are numbered from 0 in the order that they began, and leave in that order.
 pub type Gatherer {
+  rules: read Rules,
   waiting: Deque<Owner> = Deque(),
   emitted: Int = 0,                    // the number of the first waiting message
   current: Int? = none,                // the message that got the previous line
@@ -22,7 +24,7 @@ pub type Gatherer {
     0 <= number - @emitted < @waiting.size and @waiting.items()[number - @emitted].sender == key
   }
 
-pub fn Gatherer.new() -> Gatherer { Gatherer {} }
+pub fn Gatherer.new(rules: Rules) -> Gatherer { Gatherer { rules } }
 
 spec fn Gatherer.messages(self) -> [List<u8>] { @waiting.items().map(owner => owner.message) }
 
@@ -82,8 +84,9 @@ fn Owner.attach(edit self, line: [u8]) {
 }
 
 // Whether a line from this message's own sender is more of it.
-fn Owner.is_continued_by(self, line: Header) -> Bool {
-  @trace_goes_on(line.text) and are_close(@timestamp, line.timestamp)
+fn Owner.is_continued_by(self, line: Header, verdict: Verdict?) -> Bool {
+  goes_on = if verdict is some(given) { given is :continues } else { @trace_goes_on(line.text) }
+  goes_on and are_close(@timestamp, line.timestamp)
 }
 
 // Whether this text has the shape or the place of a stack trace's next line.
@@ -155,10 +158,11 @@ fn Gatherer.add_with_header(edit self, line: [u8], parsed: Header) {
   }
 
   @has_had_header = true
+  decision = @rules.decision(parsed)
   sender = sender_of(parsed)
   if sender is some(key) and @latest.get(key) is some(number) {
     edit owner = @waiting[number - @emitted]
-    if owner.is_continued_by(parsed) {
+    if owner.is_continued_by(parsed, decision?.verdict) {
       prove if header.parse(owner.first_line) is some(first) { is_same_sender(first, parsed) } by {
         if header.parse(owner.first_line) is some(first) { keys_differ(first, parsed) }
       }

@@ -1,7 +1,8 @@
 import time
 
-fn gathered(lines: [Str]) -> List<Text> {
-  var gatherer = Gatherer(), messages = List<Text>()
+fn gathered(lines: [Str], file: Str = "") -> List<Text> {
+  rules = Rules.read(file)
+  var gatherer = Gatherer(rules), messages = List<Text>()
   for line in lines {
     gatherer.add(line, message => messages.push(message.utf8_lossy()))
   }
@@ -39,7 +40,9 @@ fn from(sender: Str, text: Str, second: Int = 0) -> Text {
   "<11>Jan  6 07:14:{second.zero_pad(2)} {sender}: {text}"
 }
 
-fn gathered_texts(lines: [Text]) -> List<Text> { gathered(lines.map(line => line[..])) }
+fn gathered_texts(lines: [Text], file: Str = "") -> List<Text> {
+  gathered(lines.map(line => line[..]), file)
+}
 
 test "interleaved traces with a header on every line find their owners" {
   lines = [
@@ -150,7 +153,7 @@ test "matches a model that knows who sent each line" (sent: [Sent]) {
 test "the proof's stream is gathered as any other, and a lone message stays apart" {
   lines = ["", "<11>a: boom", "<11>b: bang", "<11>a: \tat a", "alone", "\tat b", "<11>a: \tat c"]
   (messages, _) =
-    gather_all(lines.map(line => Line { bytes: line.bytes, is_alone: line == "alone" }))
+    gather_all(lines.map(line => Line { bytes: line.bytes, is_alone: line == "alone" }), Rules())
   expect messages.map(message => message.utf8_lossy())
     == ["<11>a: boom\n\tat a", "<11>b: bang", "alone", "\tat b", "<11>a: \tat c"]
 }
@@ -324,5 +327,27 @@ test "matches a model of which message gets a line with no header" (kinds: [Kind
   }
 
   lines = kinds.map(kind => Line { bytes: kind.text.bytes, is_alone: kind.is_alone })
-  expect gather_all(lines).0.map(message => message.utf8_lossy()) == model
+  expect gather_all(lines, Rules()).0.map(message => message.utf8_lossy()) == model
+}
+
+test "a line that a starts rule decides begins a message, which gets the lines after it" {
+  text = each("\tat a", "  a", "#011a", "Caused by: a", "KeyError: a")
+  lines = [heading, "  File b", text, "\tat c"].map(line => from("web py", line))
+  expect gathered_texts(lines, `* * starts "*a"`)
+    == [from("web py", "{heading}\n  File b"), from("web py", "{text}\n\tat c")]
+}
+
+test "a line that a continues rule decides still needs the same header, and a short pause" {
+  (first, file) = (from("web app[1]", "boom"), `* * continues "*"`)
+  expect gathered_texts([first, from("web app[1]", "a", second: 2)], file) == ["{first}\na"]
+
+  other = each(
+    from("db app[1]", "a"),
+    from("web other[1]", "a"),
+    from("web app[2]", "a"),
+    from("web app[1]", "a", second: 3),
+    "<12>Jan  6 07:14:00 web app[1]: a",
+  )
+
+  expect gathered_texts([first, other], file) == [first, other]
 }

@@ -9,6 +9,7 @@ import ./framing { Choice, Framing }
 import ./listing
 import ./pieces
 import ./rejoin { Rejoiner }
+import ./rules { Rules }
 import ./streams
 
 const exit_damaged = u8(1)
@@ -26,6 +27,7 @@ data Normalize {
   out: cli.FileOrDash?,         // where to write, in place of standard output
   limit: pieces.Limit = 1024,   // the most bytes in a frame, with its count
   framing: List<cli.AnyText>,   // counted or newline, for one stream or for all
+  rules: cli.File?,             // each sender's own continuation rules
 }
 
 data Rejoin {
@@ -36,17 +38,23 @@ data Rejoin {
 data Inspect {
   files: List<cli.FileOrDash>,  // the streams, or else standard input
   framing: List<cli.AnyText>,   // counted or newline, for one stream or for all
+  rules: cli.File?,             // each sender's own continuation rules
 }
 
 Command is cli.Cli
-Inspect is cli.Cli { files as "FILE", framing as "--framing [FILE=]KIND" }
+
+Inspect is cli.Cli {
+  files as "FILE", framing as "--framing [FILE=]KIND", rules as "--rules FILE"
+}
+
 Rejoin is cli.Cli { files as "FILE", out as "-o --out FILE" }
 
 Normalize is cli.Cli {
   files as "FILE",
   out as "-o --out FILE",
   limit as "-l --limit BYTES",
-  framing as "--framing [FILE=]KIND"
+  framing as "--framing [FILE=]KIND",
+  rules as "--rules FILE"
 }
 
 // A command line that can't be obeyed.
@@ -55,8 +63,8 @@ type Misuse { message: Text }
 // A stream fits both framings, and the user has been asked to choose.
 type Undecided {}
 
-// A stream that was named on the command line. Standard input has no path. Inputs are compared by
-// `stat`, since one file has many names.
+// A stream or a rules file that was named on the command line. Standard input has no path. Inputs
+// are compared by `stat`, since one file has many names.
 type Input { name: Text, path: Path?, stat: io.Stat? }
 
 fn Input.new(name: Str, path: Path?) -> Input {
@@ -74,32 +82,48 @@ fn inputs_of(files: [cli.FileOrDash]) -> List<Input> {
     fail Misuse { message: "standard input can only be read once" }
   }
 
-  // Two streams that read one pipe would each get some of its bytes.
   inputs = files.map(file => Input(file.text(), file.path()))
-  for at, input in inputs {
-    if input.stat is some(stat)
-        and stat.kind is :pipe | :socket
-        and inputs[..at].first_where(other => other.is_same_file(stat)) is some(earlier) {
-      fail Misuse {
-        message: "{earlier.name} and {input.name} are one pipe, which can only be read once",
-      }
+  for at, input in inputs { refuse_shared_pipe(input, inputs[..at]) }
+  inputs
+}
+
+// Two inputs that read one pipe would each get some of its bytes.
+fn refuse_shared_pipe(input: Input, others: [Input]) {
+  if input.stat is some(stat)
+      and stat.kind is :pipe | :socket
+      and others.first_where(other => other.is_same_file(stat)) is some(earlier) {
+    fail Misuse {
+      message: "{earlier.name} and {input.name} are one pipe, which can only be read once",
     }
   }
+}
 
-  inputs
+fn output_path(out: cli.FileOrDash?, inputs: [Input]) -> Path? {
+  path = try (try out).path()
+  refuse_replacing(path, inputs)
+  path
 }
 
 // Replacing an input would destroy whatever couldn't be read from it. A terminal or a socket isn't
 // replaced, and may be both.
-fn output_path(out: cli.FileOrDash?, inputs: [Input]) -> Path? {
-  path = try (try out).path()
-  if io.stat(path) is some(stat)
+fn refuse_replacing(out: Path, inputs: [Input]) {
+  if io.stat(out) is some(stat)
       and stat.kind is not :char_device | :socket
       and inputs.first_where(input => input.is_same_file(stat)) is some(input) {
     fail Misuse { message: "{input.name} is both an input and the output" }
   }
+}
 
-  path
+fn read_rules(option: cli.File?, inputs: [Input], out: Path?) -> Rules {
+  file = option else return Rules()
+  input = Input(file.text(), file.path())
+  refuse_shared_pipe(input, inputs)
+  if out is some(path) { refuse_replacing(path, [input]) }
+
+  contents = io.read(file.path())
+  Rules.read(contents) catch bad {
+    fail Misuse { message: "{input.name}: line {bad.line_number}: {bad.problem}" }
+  }
 }
 
 fn warn(message: Str) { Log.line("logframe: {system.unquoted_line(message)}") }
@@ -109,14 +133,14 @@ fn warn(message: Str) { Log.line("logframe: {system.unquoted_line(message)}") }
 type Stream { input: Input, framing: Framing, bookmark: Bookmark?, held: io.Reader? }
 
 // Passes each message to `handle`, and reports any damage.
-fn Stream.each_message<E>(edit self, edit exit_code: u8, handle: fn([u8]) fails E) {
+fn Stream.each_message<E>(edit self, rules: Rules, edit exit_code: u8, handle: fn([u8]) fails E) {
   var reader = @held.take() else (@bookmark else panic("a stream is only read once")).reopen()
   streams.skip_mark(edit reader)
   if @framing is :counted {
     report_damage(@input.name, streams.skip_partial_frame(edit reader), edit exit_code)
   }
 
-  damage = streams.each_message(edit reader, @framing, handle)
+  damage = streams.each_message(edit reader, @framing, rules, handle)
   report_damage(@input.name, damage, edit exit_code)
 }
 
@@ -200,14 +224,16 @@ fn normalize(options: Normalize) -> u8 {
 
   inputs = inputs_of(options.files)
   out = output_path(options.out, inputs)
+  rules = read_rules(options.rules, inputs, out)
   var settled = settle_framings(inputs, options.framing)
   var exit_code = u8(0)
-  io.save_or_print(out, add => exit_code = write_frames(edit settled, options.limit, add))
+  io.save_or_print(out, add => exit_code = write_frames(edit settled, rules, options.limit, add))
   exit_code
 }
 
 fn write_frames(
   edit settled: List<Stream>,
+  rules: Rules,
   limit: pieces.Limit,
   add: fn([u8]) fails io.Error,
 ) -> u8 {
@@ -216,7 +242,7 @@ fn write_frames(
 
   var exit_code = u8(0)
   for edit stream in settled {
-    stream.each_message(edit exit_code, message => {
+    stream.each_message(rules, edit exit_code, message => {
       for frame in pieces.frames(message, limit) { add(frame) }
     })
   }
@@ -262,12 +288,14 @@ fn inspect(options: Inspect) -> u8 {
   claim before io.with_stdout(_) { settle_framings returned _ }
   claim never uses Stdout except [io.with_stdout]
 
-  var settled = settle_framings(inputs_of(options.files), options.framing)
+  inputs = inputs_of(options.files)
+  rules = read_rules(options.rules, inputs, out: none)
+  var settled = settle_framings(inputs, options.framing)
   var exit_code = u8(0)
   io.with_stdout(add => {
     for edit stream in settled {
       add("== {listing.printable(stream.input.name)}: {stream.framing.name} framing\n")
-      stream.each_message(edit exit_code, message => add(listing.entry(message)))
+      stream.each_message(rules, edit exit_code, message => add(listing.entry(message)))
     }
   })
 

@@ -631,3 +631,97 @@ test "inspect shows no header for a line that has no priority" with scenarios {
     expect run_command("inspect", input: input) == printed("{listed}\n")
   })
 }
+
+const shop = "<11>Jan  6 07:14:29 web1 shop[7]: "
+
+fn as_frames(messages: [Text]) -> Text { messages.map(one => "{one.size} {one}").join("") }
+
+// Expects these rules to make just these messages of the lines, in either framing.
+fn check_rules(file: Str, lines: [Text], messages: [Text]) {
+  with_tool(() => {
+    write_file("rules", file)
+    expect run_command(
+      "normalize --rules rules",
+      input: each(lines.join("\n") + "\n", as_frames(lines)),
+    ) == printed(as_frames(messages))
+  })
+}
+
+const chained_traceback = """
+  2027-01-06 pay failed
+  Traceback (most recent call last):
+    File "a.py", line 1
+  KeyError: 'card'
+
+  During handling of the above exception, another exception occurred:
+
+  Traceback (most recent call last):
+    File "a.py", line 3
+  ValueError: 1 error
+  card: missing
+  """
+
+test "rules keep one sender's chained traceback whole" with scenarios {
+  trace = chained_traceback.lines().map(text => shop + text)
+  others = ["one", "two"].map(text => "<11>Jan  6 07:14:29 db shop: {text}")
+  later: List<Text> = ["{shop}2027-01-06 next", "<11>Jan  6 07:14:29 web1 shop[8]: other process"]
+  check_rules(
+    "# host app kind value\nweb* shop starts \"20[0-9][0-9]-*\"\nweb* shop continues \"*\"\n",
+    trace[..4] + others + trace[4..] + later,
+    [shop + chained_traceback] + others + later,
+  )
+}
+
+test "a starts rule outranks indentation and a traceback's end" with scenarios {
+  heading = "Traceback (most recent call last):"
+  check_rules(
+    "{mark}* shop starts \"  \\* *\"\r\n\r\n\t*\tshop\tstarts  \"say \"?\"\" \r\n",
+    ["list", "  * item", "  more", heading, "  File x", `say "é"`].map(text => shop + text),
+    ["{shop}list", "{shop}  * item\n  more", "{shop}{heading}\n  File x", "{shop}say \"é\""],
+  )
+}
+
+test "no rule applies to a line with no priority, or whose header names no sender" with scenarios {
+  others: List<Text> = [
+    "<11>one",
+    "<11>two",
+    "Jan  6 07:14:29 web1 shop[7]: no priority",
+    "<14>Jan  6 07:14:29 web1 shop[7]: info",
+  ]
+
+  check_rules(
+    "* * starts \"bare*\"\n* * continues \"*\"\n",
+    ["{shop}boom", "bare line"] + others + ["{shop}more"],
+    ["{shop}boom\nbare line\nmore"] + others,
+  )
+}
+
+test "a bad rule or an unreadable rules file stops everything" with scenarios {
+  command = each("normalize", "normalize -o out", "inspect")
+  (file, message) = each(
+    ("rules", "rules: line 3: unclosed set"),
+    ("gone", "gone: no such file or folder"),
+    (
+      "-",
+      "--rules: - isn't accepted in place of a file. "
+        + "For a file with that name, write ./- (see --help)",
+    ),
+  )
+
+  with_tool(() => {
+    write_file("rules", "# mine\n\n* shop starts \"[0-9*\"\n* *\n")
+    expect run_command("{command} --rules {file}", input: each("{shop}boom\n", "11 apples sold"))
+      == refused(message)
+    expect read_file("out") is none
+  })
+}
+
+test "the output can't be the rules file" with scenarios {
+  with_tool(() => {
+    write_file("my.rules", "* * pause 5\n")
+    command = "normalize --rules my.rules -o {each("my.rules", "./my.rules")}"
+    expect run_command(command, input: "{shop}boom\n")
+      == refused("my.rules is both an input and the output")
+    expect read_file("my.rules") == "* * pause 5\n"
+  })
+}

@@ -29,9 +29,8 @@ pub fn Rules.new() -> Rules { Rules {} }
 // What the first `starts` or `continues` rule that applies to a line and matches it says.
 pub fn Rules.decision(self, line: Header) -> Decision? {
   for rule in @list {
-    if rule.action is :decide(verdict, pattern)
-        and rule.applies_to(line)
-        and pattern.matches(first_line(line.text)) {
+    :decide(verdict, pattern) = rule.action
+    if rule.applies_to(line) and pattern.matches(first_line(line.text)) {
       return Decision { verdict, line_number: rule.line_number }
     }
   }

@@ -4,6 +4,7 @@ import ./counted
 import ./framing { Evidence, Framing, opening_size }
 import ./gather { Gatherer }
 import ./pieces
+import ./rules { Rules }
 
 const byte_order_mark = "\u{feff}"
 
@@ -61,9 +62,10 @@ fn read_more(edit reader: io.Reader) -> Bool {
 pub fn each_message<E>(
   edit reader: io.Reader,
   framing: Framing,
+  rules: Rules,
   handle: fn([u8]) fails E,
 ) -> Damage? {
-  var gatherer = Gatherer()
+  var gatherer = Gatherer(rules)
   damage = match framing {
     :counted => each_frame(edit reader, message => {
       // A piece from an earlier run couldn't be rejoined if anything were attached to it.

@@ -41,6 +41,27 @@ for command in normalize rejoin inspect; do
   echo '5 <13>a' | exits 2 $command - /dev/stdin
 done
 
+# The same goes for the rules file, which may be a pipe of its own.
+echo '* * continues "*"' | tee file > rules
+for rules in /dev/stdin file ./file soft hard; do
+  for output in file ./file soft hard; do
+    exits 2 normalize --rules "$rules" /dev/null -o "$output" < file
+    cmp "$output" rules
+  done
+done
+
+for command in normalize inspect; do
+  for rules in /dev/stdin pipe ./pipe link; do
+    for input in '' - /dev/stdin pipe ./pipe link; do
+      exits 2 $command --rules "$rules" $input <> pipe
+    done
+  done
+done
+
+printf '<13>a: b\n<13>a: c\n' > lines
+cat rules | exits 0 normalize --rules /dev/stdin lines
+printf '10 <13>a: b\nc' | cmp - out
+
 # Anything else can be read twice, and a device can be both standard input and the output.
 printf '5 <13>a' > whole
 exits 0 normalize whole whole - /dev/null /dev/null < whole

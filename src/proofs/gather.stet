@@ -9,11 +9,11 @@ pub data Line { bytes: List<u8>, is_alone: Bool }
 pub data Place { message: Int, end: Int }
 
 // Gathers a whole stream. Returns its messages, and each line's place.
-pub fn gather_all(lines: [Line]) -> (List<List<u8>>, List<Place?>) {
+pub fn gather_all(lines: [Line], rules: Rules) -> (List<List<u8>>, List<Place?>) {
   // Every line's text is in a message, in a place of its own, after that message's earlier lines.
   claim has_every_text(result.0, lines, result.1) and are_apart(lines, result.1)
 
-  var gatherer = Gatherer(), output = List<List<u8>>(), places = List<Place?>()
+  var gatherer = Gatherer(rules), output = List<List<u8>>(), places = List<Place?>()
   for at, line in lines {
     invariant has_every_text(output + gatherer.messages(), lines[..at], places)
 

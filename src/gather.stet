@@ -8,8 +8,9 @@ import ./traceback { Traceback }
 // How many messages are held back in case more of their lines arrive. This bounds the memory used.
 const max_waiting = 1000
 
-// The longest pause between two lines of one message, if both have timestamps.
-const max_pause = 2s
+// The longest pause between two lines of one message, if both have timestamps and no rule gives
+// another.
+const default_pause = 2s
 
 // Messages are numbered from 0 in the order that they began, and leave in that order.
 pub type Gatherer {
@@ -84,9 +85,9 @@ fn Owner.attach(edit self, line: [u8]) {
 }
 
 // Whether a line from this message's own sender is more of it.
-fn Owner.is_continued_by(self, line: Header, verdict: Verdict?) -> Bool {
+fn Owner.is_continued_by(self, line: Header, verdict: Verdict?, max_pause: Duration) -> Bool {
   goes_on = if verdict is some(given) { given is :continues } else { @trace_goes_on(line.text) }
-  goes_on and are_close(@timestamp, line.timestamp)
+  goes_on and are_close(@timestamp, line.timestamp, max_pause)
 }
 
 // Whether this text has the shape or the place of a stack trace's next line.
@@ -162,7 +163,7 @@ fn Gatherer.add_with_header(edit self, line: [u8], parsed: Header) {
   sender = sender_of(parsed)
   if sender is some(key) and @latest.get(key) is some(number) {
     edit owner = @waiting[number - @emitted]
-    if owner.is_continued_by(parsed, decision?.verdict) {
+    if owner.is_continued_by(parsed, decision?.verdict, @rules.pause(parsed) else default_pause) {
       prove if header.parse(owner.first_line) is some(first) { is_same_sender(first, parsed) } by {
         if header.parse(owner.first_line) is some(first) { keys_differ(first, parsed) }
       }
@@ -226,7 +227,7 @@ spec fn is_same_sender(one: Header, other: Header) -> Bool {
     and one.structured_data == other.structured_data
 }
 
-fn are_close(earlier: [u8], later: [u8]) -> Bool {
+fn are_close(earlier: [u8], later: [u8], max_pause: Duration) -> Bool {
   if earlier == later { return true }
   (firsts, seconds) = (header.moments(earlier), header.moments(later))
   firsts.any(first => seconds.any(second => -max_pause <= second - first <= max_pause))

@@ -351,3 +351,15 @@ test "a line that a continues rule decides still needs the same header, and a sh
 
   expect gathered_texts([first, other], file) == [first, other]
 }
+
+test "a pause rule replaces the two seconds, whichever way the clock moves and across midnight" {
+  midnight = time.parse("{each("2027-01-01", "2027-03-01", "2028-02-29", "2028-03-01")}T00:00:00Z")
+    else panic("it's a timestamp")
+  (allowed, extra) = (each(0, 1, 30, 3600), each(0, 1))
+  pause = 1s * (each(-1, 1) * (allowed + extra))
+  moments = [midnight - pause / 2, midnight + pause / 2]
+  stamps = each(moments.map(bsd_timestamp), moments.map(moment => time.format(moment)))
+  lines = ["<11>{stamps[0]} web app: boom", "<11>{stamps[1]} web app: {each("\tat a", "b")}"]
+  file = "db * pause 9\nweb app pause {allowed}\n* * pause 7\n* * continues \"b\""
+  expect gathered_texts(lines, file).size == 1 + extra
+}

@@ -709,7 +709,7 @@ test "a bad rule or an unreadable rules file stops everything" with scenarios {
   )
 
   with_tool(() => {
-    write_file("rules", "# mine\n\n* shop starts \"[0-9*\"\n* *\n")
+    write_file("rules", "# mine\n* * pause 3600\n* shop starts \"[0-9*\"\n* * pause 3601\n")
     expect run_command("{command} --rules {file}", input: each("{shop}boom\n", "11 apples sold"))
       == refused(message)
     expect read_file("out") is none
@@ -724,4 +724,24 @@ test "the output can't be the rules file" with scenarios {
       == refused("my.rules is both an input and the output")
     expect read_file("my.rules") == "* * pause 5\n"
   })
+}
+
+test "each sender has the first pause that applies to it" with scenarios {
+  job = "<11>Jan  6 07:14:00 web1 batch: job"
+  late_step = "<11>Jan  6 07:14:51 web1 batch: step 2"
+  boom = "<11>Jan  6 07:14:51 web1 shop[7]: boom"
+  late_frame = "<11>Jan  6 07:14:52 web1 shop[7]: \tat z"
+  check_rules(
+    "* batch pause 20\n* * pause 0\n* batch continues \"step *\"\n",
+    [
+      job,
+      "<11>Jan  6 07:14:20 web1 batch: \tat x",
+      "<11>Jan  6 07:14:30 web1 batch: step 1",
+      late_step,
+      boom,
+      "<11>Jan  6 07:14:51 web1 shop[7]: \tat y",
+      late_frame,
+    ],
+    ["{job}\n\tat x\nstep 1", late_step, "{boom}\n\tat y", late_frame],
+  )
 }

@@ -3,12 +3,13 @@ import ./header { Header }
 import ./pattern { Pattern, PatternMistake }
 
 const blanks = ascii_set(" \t")
+const max_pause_seconds = 3600
 
 // In the order of their file.
 pub type Rules { list: List<Rule> = [] }
 
 type Rule { line_number: Int, host: Pattern, app: Pattern, action: Action }
-type Action = decide(Verdict, Pattern)
+type Action = decide(Verdict, Pattern) | pause(Duration)
 
 pub type Verdict = starts | continues
 
@@ -20,7 +21,8 @@ pub data BadRule { line_number: Int, problem: Text }
 table Mistake    | message: Str {
   missing_field  | "missing field: a rule has a host, an app, a kind and a value"
   extra_field    | "extra field after the value"
-  unknown_kind   | "unknown kind: expected starts or continues"
+  unknown_kind   | "unknown kind: expected starts, continues or pause"
+  bad_number     | "bad number: a pause is whole seconds, from 0 to {max_pause_seconds}"
   missing_quotes | "missing quotes around the pattern"
 }
 
@@ -29,10 +31,19 @@ pub fn Rules.new() -> Rules { Rules {} }
 // What the first `starts` or `continues` rule that applies to a line and matches it says.
 pub fn Rules.decision(self, line: Header) -> Decision? {
   for rule in @list {
-    :decide(verdict, pattern) = rule.action
+    :decide(verdict, pattern) = rule.action else continue
     if rule.applies_to(line) and pattern.matches(first_line(line.text)) {
       return Decision { verdict, line_number: rule.line_number }
     }
+  }
+
+  none
+}
+
+// What the first `pause` rule that applies to a line allows before it.
+pub fn Rules.pause(self, line: Header) -> Duration? {
+  for rule in @list {
+    if rule.action is :pause(longest) and rule.applies_to(line) { return longest }
   }
 
   none
@@ -88,6 +99,7 @@ fn Action.read(kind: [u8], value: [u8]) -> Action {
   match kind {
     "starts" => :decide(:starts, read_quoted(value))
     "continues" => :decide(:continues, read_quoted(value))
+    "pause" => :pause(read_pause(last_field(value)))
     else => fail Mistake.unknown_kind
   }
 }
@@ -97,6 +109,18 @@ fn read_quoted(value: [u8]) -> Pattern {
   (source, some(rest)) = opened.cut_last('"') else fail Mistake.missing_quotes
   if not rest.is_empty() { fail Mistake.extra_field }
   Pattern.read(source)
+}
+
+fn read_pause(digits: [u8]) -> Duration {
+  seconds = digits.parse_digits(10) else fail Mistake.bad_number
+  if seconds > max_pause_seconds { fail Mistake.bad_number }
+  Duration.from_seconds(seconds)
+}
+
+fn last_field(fields: [u8]) -> [u8] {
+  (field, others) = cut_field(fields)
+  if not others.is_empty() { fail Mistake.extra_field }
+  field
 }
 
 // Returns the first field, and the others.

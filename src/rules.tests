@@ -45,6 +45,14 @@ test "the first bad rule is reported, with what's wrong" {
     (`* * starts "a" # why`, "extra field"),
     (`* * continues "a"b`, "extra field"),
     (`* * Starts "a"`, "unknown kind"),
+    ("* * pause", "missing field"),
+    ("* * pause 5 s", "extra field"),
+    ("* * pause 3601", "bad number"),
+    ("* * pause -0", "bad number"),
+    ("* * pause +1", "bad number"),
+    ("* * pause 1.5", "bad number"),
+    (`* * pause "1"`, "bad number"),
+    ("* * pause 18446744073709551617", "bad number"),
     ("* * starts a", "missing quotes"),
     (`* * starts "`, "missing quotes"),
     (`* * starts "a`, "missing quotes"),

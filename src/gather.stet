@@ -160,7 +160,7 @@ fn Gatherer.add_with_header(edit self, line: [u8], parsed: Header) {
 
   @has_had_header = true
   decision = @rules.decision(parsed)
-  sender = sender_of(parsed)
+  sender = sender_of(parsed, @rules.compared_data(parsed))
   if sender is some(key) and @latest.get(key) is some(number) {
     edit owner = @waiting[number - @emitted]
     if owner.is_continued_by(parsed, decision?.verdict, @rules.pause(parsed) else default_pause) {
@@ -197,15 +197,15 @@ fn Gatherer.emit_first<E>(edit self, emit: fn([u8]) fails E) {
   emit(owner.message)
 }
 
-// All of a header but its timestamp, since that's all that attaching a line may drop. Returns none
-// if the header doesn't say who sent it.
-fn sender_of(line: Header) -> List<u8>? {
+// All of a header but its timestamp and its ignored elements, since that's all that attaching a
+// line may drop. Returns none if the header doesn't say who sent it.
+fn sender_of(line: Header, compared_data: [u8]) -> List<u8>? {
   claim if result is some(key) { key == key_of(line) }
 
   if not line.names_host_or_app() { return none }
 
   var key: List<u8> = [u8(line.priority)]
-  for field in [line.host, line.app, line.process, line.message_id, line.structured_data] {
+  for field in [line.host, line.app, line.process, line.message_id, compared_data] {
     key.extend(field)
     key.push(' ')
   }

@@ -142,10 +142,30 @@ fn without_nil(field: [u8]) -> [u8] {
   if field == "-".bytes { field[..0] } else { field }
 }
 
-// Structured data is a dash, or elements such as [id key="value"], where a backslash in a value
-// escapes the next byte.
+// Structured data is a dash, or one element after another.
 fn structured_data_size(bytes: [u8]) -> Size? {
   if bytes.starts_with("-") { return 1 }
+
+  var size = try element_size(bytes)
+  while bytes.get(size) == '[' { size += try element_size(bytes[size..]) }
+  size
+}
+
+// A header's structured data, less the elements that have any of these IDs.
+pub fn without_elements(structured_data: [u8], ids: [[u8]]) -> List<u8> {
+  var kept = List<u8>(), rest = structured_data
+  while not rest.is_empty() {
+    size = element_size(rest) else panic("a header's elements are whole")
+    (id, _) = rest[1..size - 1].cut(' ')
+    if not ids.has(id) { kept.extend(rest[..size]) }
+    rest = rest[size..]
+  }
+
+  kept
+}
+
+// An element is like [id key="value"], where a backslash in a value escapes the next byte.
+fn element_size(bytes: [u8]) -> Size? {
   if not bytes.starts_with("[") { return none }
 
   var is_quoted = false, is_escaped = false
@@ -156,7 +176,7 @@ fn structured_data_size(bytes: [u8]) -> Size? {
       is_quoted = not is_quoted
     } else if is_quoted {
       is_escaped = byte == '\\'
-    } else if byte == ']' and bytes.get(at + 1) != '[' {
+    } else if byte == ']' {
       return at + 1
     }
   }

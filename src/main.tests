@@ -745,3 +745,20 @@ test "each sender has the first pause that applies to it" with scenarios {
     ["{job}\n\tat x\nstep 1", late_step, "{boom}\n\tat y", late_frame],
   )
 }
+
+test "an ignored element doesn't keep lines apart, and the first line keeps its own"
+    with scenarios {
+  sender = "<11>1 2027-01-06T07:14:29Z web1 shop 7 - "
+  first = sender + `[meta sequenceId="1"] boom`
+  last = sender + `[meta sequenceId="4"][metadata k="v"] ` + "\tat c"
+  check_rules(
+    "* * ignore meta\n* * continues \"java.*Exception\"\n",
+    [
+      first,
+      sender + `[meta sequenceId="2" x="a\]b"] ` + "java.io.IOException\n\tat a",
+      sender + "- \tat b",
+      last,
+    ],
+    ["{first}\njava.io.IOException\n\tat a\n\tat b", last],
+  )
+}

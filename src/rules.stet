@@ -9,7 +9,7 @@ const max_pause_seconds = 3600
 pub type Rules { list: List<Rule> = [] }
 
 type Rule { line_number: Int, host: Pattern, app: Pattern, action: Action }
-type Action = decide(Verdict, Pattern) | pause(Duration)
+type Action = decide(Verdict, Pattern) | pause(Duration) | ignore(List<u8>)
 
 pub type Verdict = starts | continues
 
@@ -21,7 +21,7 @@ pub data BadRule { line_number: Int, problem: Text }
 table Mistake    | message: Str {
   missing_field  | "missing field: a rule has a host, an app, a kind and a value"
   extra_field    | "extra field after the value"
-  unknown_kind   | "unknown kind: expected starts, continues or pause"
+  unknown_kind   | "unknown kind: expected starts, continues, pause or ignore"
   bad_number     | "bad number: a pause is whole seconds, from 0 to {max_pause_seconds}"
   missing_quotes | "missing quotes around the pattern"
 }
@@ -47,6 +47,17 @@ pub fn Rules.pause(self, line: Header) -> Duration? {
   }
 
   none
+}
+
+// A line's structured data, less the elements that the rules leave out when headers are compared.
+pub fn Rules.compared_data(self, line: Header) -> List<u8> {
+  var ignored = List<[u8]>()
+  for rule in @list {
+    if rule.action is :ignore(id) and rule.applies_to(line) { ignored.push(id) }
+  }
+
+  if ignored.is_empty() { return line.structured_data }
+  header.without_elements(line.structured_data, ignored)
 }
 
 fn Rule.applies_to(self, line: Header) -> Bool {
@@ -100,6 +111,7 @@ fn Action.read(kind: [u8], value: [u8]) -> Action {
     "starts" => :decide(:starts, read_quoted(value))
     "continues" => :decide(:continues, read_quoted(value))
     "pause" => :pause(read_pause(last_field(value)))
+    "ignore" => :ignore(last_field(value))
     else => fail Mistake.unknown_kind
   }
 }

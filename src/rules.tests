@@ -53,6 +53,8 @@ test "the first bad rule is reported, with what's wrong" {
     ("* * pause 1.5", "bad number"),
     (`* * pause "1"`, "bad number"),
     ("* * pause 18446744073709551617", "bad number"),
+    ("* * ignore", "missing field"),
+    ("* * ignore meta\torigin", "extra field"),
     ("* * starts a", "missing quotes"),
     (`* * starts "`, "missing quotes"),
     (`* * starts "a`, "missing quotes"),
@@ -74,4 +76,24 @@ test "the first bad rule is reported, with what's wrong" {
 
 test "any bytes are rules or a mistake" (file: [u8], value: [u8]) {
   _ = Rules.read(each(file.list(), concat(["* * starts \"", value, "\""]))) catch _ { return }
+}
+
+table Element | text: Str                    | is_ignored: Bool {
+  bare        | "[meta]"                     | true
+  tricky      | `[meta a="\"][x \]" b="\\"]` | true
+  second      | `[origin@1 ip="::1"]`        | true
+  longer      | `[metadata k="v"]`           | false
+  shorter     | "[met a]"                    | false
+  capital     | "[Meta]"                     | false
+  quoting     | `[x meta="][meta ]"]`        | false
+  nameless    | "[]"                         | false
+}
+
+test "every ignore rule that applies leaves out the elements with exactly its ID" (
+  elements: [Element],
+) {
+  rules = Rules.read("* * ignore meta\ndb * ignore x\n* * ignore *\nweb app ignore origin@1")
+  sent = if elements.is_empty() { "-" } else { elements.map(element => element.text).join("") }
+  expect rules.compared_data(header_of("<11>1 - web app - - {sent} [text]"))
+    == elements.filter(element => not element.is_ignored).flat_map(element => element.text.bytes)
 }

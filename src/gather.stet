@@ -2,7 +2,7 @@
 part proofs/gather
 
 import ./header { Header }
-import ./rules { Rules, Verdict }
+import ./rules { Rules, Tally, Verdict }
 import ./traceback { Traceback }
 
 // How many messages are held back in case more of their lines arrive. This bounds the memory used.
@@ -96,8 +96,13 @@ fn Owner.trace_goes_on(self, text: [u8]) -> Bool {
 }
 
 // Takes a stream's next message or line, and passes any message that's now complete to `emit`.
-pub fn Gatherer.add<E>(edit self, line: [u8], emit: fn([u8]) fails E) {
-  if header.parse(line) is some(parsed) { @add_with_header(line, parsed) } else { @add_bare(line) }
+pub fn Gatherer.add<E>(edit self, line: [u8], edit tally: Tally, emit: fn([u8]) fails E) {
+  if header.parse(line) is some(parsed) {
+    @add_with_header(line, parsed, edit tally)
+  } else {
+    @add_bare(line)
+  }
+
   if @waiting.size > max_waiting { @emit_first(emit) }
 }
 
@@ -145,7 +150,7 @@ fn Gatherer.add_bare(edit self, line: [u8]) {
   if not line.is_empty() { @begin(Owner(line, line)) }
 }
 
-fn Gatherer.add_with_header(edit self, line: [u8], parsed: Header) {
+fn Gatherer.add_with_header(edit self, line: [u8], parsed: Header, edit tally: Tally) {
   proved require header.parse(line) == parsed
   claim @current is some(number)
     and takes_in((old self).messages(), @messages(), line, number - @emitted)
@@ -160,6 +165,8 @@ fn Gatherer.add_with_header(edit self, line: [u8], parsed: Header) {
 
   @has_had_header = true
   decision = @rules.decision(parsed)
+  if decision is some(made) { tally.count(made) }
+
   sender = sender_of(parsed, @rules.compared_data(parsed))
   if sender is some(key) and @latest.get(key) is some(number) {
     edit owner = @waiting[number - @emitted]

@@ -2,9 +2,9 @@ import time
 
 fn gathered(lines: [Str], file: Str = "") -> List<Text> {
   rules = Rules.read(file)
-  var gatherer = Gatherer(rules), messages = List<Text>()
+  var gatherer = Gatherer(rules), tally = Tally(rules), messages = List<Text>()
   for line in lines {
-    gatherer.add(line, message => messages.push(message.utf8_lossy()))
+    gatherer.add(line, edit tally, message => messages.push(message.utf8_lossy()))
   }
 
   gatherer.finish(message => messages.push(message.utf8_lossy()))

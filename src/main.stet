@@ -9,7 +9,7 @@ import ./framing { Choice, Framing }
 import ./listing
 import ./pieces
 import ./rejoin { Rejoiner }
-import ./rules { Rules }
+import ./rules { Rules, Tally }
 import ./streams
 
 const exit_damaged = u8(1)
@@ -133,14 +133,20 @@ fn warn(message: Str) { Log.line("logframe: {system.unquoted_line(message)}") }
 type Stream { input: Input, framing: Framing, bookmark: Bookmark?, held: io.Reader? }
 
 // Passes each message to `handle`, and reports any damage.
-fn Stream.each_message<E>(edit self, rules: Rules, edit exit_code: u8, handle: fn([u8]) fails E) {
+fn Stream.each_message<E>(
+  edit self,
+  rules: Rules,
+  edit tally: Tally,
+  edit exit_code: u8,
+  handle: fn([u8]) fails E,
+) {
   var reader = @held.take() else (@bookmark else panic("a stream is only read once")).reopen()
   streams.skip_mark(edit reader)
   if @framing is :counted {
     report_damage(@input.name, streams.skip_partial_frame(edit reader), edit exit_code)
   }
 
-  damage = streams.each_message(edit reader, @framing, rules, handle)
+  damage = streams.each_message(edit reader, @framing, rules, edit tally, handle)
   report_damage(@input.name, damage, edit exit_code)
 }
 
@@ -240,9 +246,9 @@ fn write_frames(
   claim if succeeds and streams.each_frame returned some(_) { result == exit_damaged }
   claim if succeeds and streams.skip_partial_frame returned some(_) { result == exit_damaged }
 
-  var exit_code = u8(0)
+  var exit_code = u8(0), tally = Tally(rules)
   for edit stream in settled {
-    stream.each_message(rules, edit exit_code, message => {
+    stream.each_message(rules, edit tally, edit exit_code, message => {
       for frame in pieces.frames(message, limit) { add(frame) }
     })
   }
@@ -291,11 +297,15 @@ fn inspect(options: Inspect) -> u8 {
   inputs = inputs_of(options.files)
   rules = read_rules(options.rules, inputs, out: none)
   var settled = settle_framings(inputs, options.framing)
-  var exit_code = u8(0)
+  var exit_code = u8(0), tally = Tally(rules)
   io.with_stdout(add => {
     for edit stream in settled {
       add("== {listing.printable(stream.input.name)}: {stream.framing.name} framing\n")
-      stream.each_message(rules, edit exit_code, message => add(listing.entry(message)))
+      stream.each_message(rules, edit tally, edit exit_code, message => add(listing.entry(message)))
+    }
+
+    for line_number, count in tally.by_line_number {
+      add("== rules line {line_number}: matched {count}\n")
     }
   })
 

@@ -762,3 +762,40 @@ test "an ignored element doesn't keep lines apart, and the first line keeps its 
     ["{first}\njava.io.IOException\n\tat a\n\tat b", last],
   )
 }
+
+test "inspect counts the lines that each rule decided, over all streams" with scenarios {
+  file = """
+    # Go
+    * api continues ""
+    * api continues "goroutine [0-9]*"
+    * api pause 5
+
+    ?* api starts "*"
+    """
+
+  with_tool(() => {
+    write_file("rules", "{file}\n")
+    write_file("a.log", "<11>api: panic: x\n<11>api: \n<11>api: goroutine 1 [running]:\n")
+    write_file("b.log", "<11>api: goroutine 2 [idle]:\n")
+    expect run_command("inspect --rules rules a.log b.log") == printed(
+      "== a.log: newline framing\nuser.err  app=api\n  | panic: x\n  | \n  | goroutine 1 [running]:\n"
+        + "== b.log: newline framing\nuser.err  app=api\n  | goroutine 2 [idle]:\n"
+        + "== rules line 2: matched 1\n== rules line 3: matched 2\n== rules line 6: matched 0\n"
+    )
+  })
+}
+
+test "no rule decides a counted piece, and the counts follow damage but not a question"
+    with scenarios {
+  input = as_frames(["<11>a: boom", "<11>a: [piece 1/2 00000000] x", "<11>a: more"]) + "oops"
+  with_tool(() => {
+    write_file("rules", "* * starts \"boom\"\n* * continues \"*\"")
+    plain = run_command("inspect", input: input)
+    stdout = "{plain.stdout}== rules line 1: matched 1\n== rules line 2: matched 1\n"
+    expect run_command("inspect --rules rules", input: input)
+      == CommandResult { ..plain, exit_code: 1, stdout }
+
+    asked = run_command("inspect --rules rules", input: "11 apples sold")
+    expect asked.exit_code == 3 and asked.stdout == ""
+  })
+}

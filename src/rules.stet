@@ -69,6 +69,18 @@ fn first_line(text: [u8]) -> [u8] {
   first.strip_suffix("\r") else first
 }
 
+// How many lines each `starts` and `continues` rule has decided, in the order of their file.
+pub type Tally { pub readonly by_line_number: Map<Int, Int> }
+
+pub fn Tally.new(rules: Rules) -> Tally {
+  deciding = rules.list.filter(rule => rule.action is :decide(_, _))
+  Tally { by_line_number: Map.of(deciding, rule => (rule.line_number, 0)) }
+}
+
+pub fn Tally.count(edit self, decision: Decision) {
+  @by_line_number.increment(decision.line_number)
+}
+
 // Fails with the first bad rule.
 pub fn Rules.read(file: [u8]) -> Rules {
   var list = List<Rule>(), line_number = 0

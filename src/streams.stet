@@ -4,7 +4,7 @@ import ./counted
 import ./framing { Evidence, Framing, opening_size }
 import ./gather { Gatherer }
 import ./pieces
-import ./rules { Rules }
+import ./rules { Rules, Tally }
 
 const byte_order_mark = "\u{feff}"
 
@@ -63,6 +63,7 @@ pub fn each_message<E>(
   edit reader: io.Reader,
   framing: Framing,
   rules: Rules,
+  edit tally: Tally,
   handle: fn([u8]) fails E,
 ) -> Damage? {
   var gatherer = Gatherer(rules)
@@ -70,10 +71,14 @@ pub fn each_message<E>(
     :counted => each_frame(edit reader, message => {
       // A piece from an earlier run couldn't be rejoined if anything were attached to it.
       is_piece = pieces.read(message) is not none
-      if is_piece { gatherer.add_alone(message, handle) } else { gatherer.add(message, handle) }
+      if is_piece {
+        gatherer.add_alone(message, handle)
+      } else {
+        gatherer.add(message, edit tally, handle)
+      }
     })
     :newline => {
-      each_line(edit reader, line => gatherer.add(line, handle))
+      each_line(edit reader, line => gatherer.add(line, edit tally, handle))
       none
     }
   }

@@ -64,8 +64,8 @@ fn output_for(edit gatherer: Gatherer, line: [u8]) -> List<List<u8>> {
     line.is_empty() and result + gatherer.messages() == (old gatherer).messages()
   }
 
-  var output = List<List<u8>>()
-  gatherer.add(line, message => output.push(message))
+  var output = List<List<u8>>(), tally = Tally(gatherer.rules)
+  gatherer.add(line, edit tally, message => output.push(message))
   output
 }
 

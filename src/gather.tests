@@ -363,3 +363,78 @@ test "a pause rule replaces the two seconds, whichever way the clock moves and a
   file = "db * pause 9\nweb app pause {allowed}\n* * pause 7\n* * continues \"b\""
   expect gathered_texts(lines, file).size == 1 + extra
 }
+
+table Ruling      | source: Str {
+  starts_indented | `starts "\t*"`
+  starts_any      | `starts "*"`
+  continues_plain | `continues "line *"`
+  continues_any   | `continues "*"`
+  no_pause        | "pause 0"
+  long_pause      | "pause 4"
+  ignores_meta    | "ignore meta"
+}
+
+type ModelRule { host: Host?, ruling: Ruling }
+type Second = Int where 0 <= it <= 6
+type Record { host: Host, second: Second, sequence: Bool?, has_origin: Bool, is_indented: Bool }
+
+fn Record.header(self) -> Text {
+  meta = @sequence.map(id => "[meta id=\"{id}\"]") else ""
+  elements = if @has_origin { "{meta}[origin]" } else if meta.is_empty() { "-" } else { meta }
+  "<11>1 2027-01-06T07:14:0{@second}Z {@host.name} app - - {elements} "
+}
+
+test "matches a model of what any rules do to lines, and of which decides each" (
+  all_rules: [ModelRule],
+  records: [Record],
+) {
+  rules = Rules.read(
+    all_rules.map(rule => "{rule.host?.name else "*"} app {rule.ruling.source}").join("\n")
+  )
+  var gatherer = Gatherer(rules), tally = Tally(rules), messages = List<Text>()
+  var model = List<(Record, Text)>(), deciders = List<Int>()
+  for n, record in records {
+    text = if record.is_indented { "\tline {n}" } else { "line {n}" }
+    gatherer.add(record.header() + text, edit tally, message => messages.push(message.utf8_lossy()))
+
+    rulings = all_rules.map(rule => if (rule.host else record.host) == record.host {
+      some(rule.ruling)
+    } else {
+      none
+    })
+
+    decider = rulings.find_where(ruling => {
+      ruling is some(:starts_any | :continues_any)
+        or ruling
+          == if record.is_indented { Ruling.starts_indented } else { Ruling.continues_plain }
+    })
+
+    var goes_on = record.is_indented
+    if decider is some(at) {
+      deciders.push(at + 1)
+      goes_on = rulings[at] is some(:continues_plain | :continues_any)
+    }
+
+    pause = match rulings.first_where(ruling => ruling is some(:no_pause | :long_pause)) {
+      some(some(:no_pause)) => 0
+      some(_) => 4
+      none => 2
+    }
+
+    latest = model.find_last_where(((last, _)) => {
+      (last.host, last.has_origin) == (record.host, record.has_origin)
+        and (last.sequence == record.sequence or rulings.has(:ignores_meta))
+    })
+
+    if goes_on and latest is some(at) and (model[at].0.second - record.second).abs() <= pause {
+      model[at] = (record, "{model[at].1}\n{text}")
+    } else {
+      model.push((record, record.header() + text))
+    }
+  }
+
+  gatherer.finish(message => messages.push(message.utf8_lossy()))
+  expect messages == model.map(((_, message)) => message)
+  expect tally.by_line_number.map((number, count) => List.filled(count, number)).flatten()
+    == deciders.sorted()
+}

@@ -3,6 +3,7 @@
 import os
 import random
 import re
+import resource
 import subprocess
 import zlib
 
@@ -85,3 +86,28 @@ for name in ["capture", "-"]:
     assert run("normalize", name, stdin=capture, exit_code=3) == b""
     chosen = run("normalize", "--framing", "counted", name, stdin=capture, exit_code=1)
     assert receive(chosen, 1024) == traces
+
+# The same traces have lost their indentation, and every line has a sequenceId of its own.
+with open("rules", "w") as file:
+    file.write('web? app starts "failure [0-9]*"\nweb? app continues "*(?.java)"\n* * ignore meta\n')
+
+numbered, first_lines = [], []
+for n, line in enumerate(lines.splitlines()):
+    host, text = re.fullmatch(rb".* (web\d) app\[7\]: \t?(.*)", line).groups()
+    numbered.append(b'<11>1 - %s app 7 - [meta sequenceId="%d"] %s' % (host, n, text))
+    if text.startswith(b"failure"):
+        first_lines.append(numbered[-1])
+
+joined = [b"\n".join([first, *trace.split(b"\n\t")[1:]]) for first, trace in zip(first_lines, traces)]
+for stream in [b"\n".join(numbered), counted(numbered)]:
+    assert receive(run("normalize", "--rules", "rules", stdin=stream), 1024) == joined
+
+# A pattern with many runs takes under a second. Processor time doesn't depend on what else is running.
+with open("rules", "w") as file:
+    file.write('* * starts "*a*a*a*a*a*b"\n')
+
+for ending, count in [(b"", 0), (b"b", 1)]:
+    before = resource.getrusage(resource.RUSAGE_CHILDREN).ru_utime
+    listed = run("inspect", "--rules", "rules", stdin=b"<11>app: " + b"a" * 1_000_000 + ending)
+    assert resource.getrusage(resource.RUSAGE_CHILDREN).ru_utime - before < 1
+    assert listed.endswith(b"== rules line 1: matched %d\n" % count)

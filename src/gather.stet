@@ -167,7 +167,13 @@ fn Gatherer.add_with_header(edit self, line: [u8], parsed: Header, edit tally: T
   decision = @rules.decision(parsed)
   if decision is some(made) { tally.count(made) }
 
-  sender = sender_of(parsed, @rules.compared_data(parsed))
+  // With no rules, the data isn't worth copying.
+  sender = if @rules.is_empty() {
+    sender_of(parsed, parsed.structured_data)
+  } else {
+    sender_of(parsed, @rules.compared_data(parsed))
+  }
+
   if sender is some(key) and @latest.get(key) is some(number) {
     edit owner = @waiting[number - @emitted]
     if owner.is_continued_by(parsed, decision?.verdict, @rules.pause(parsed) else default_pause) {
@@ -206,7 +212,7 @@ fn Gatherer.emit_first<E>(edit self, emit: fn([u8]) fails E) {
 
 // All of a header but its timestamp and its ignored elements, since that's all that attaching a
 // line may drop. Returns none if the header doesn't say who sent it.
-fn sender_of(line: Header, compared_data: [u8]) -> List<u8>? {
+inline fn sender_of(line: Header, compared_data: [u8]) -> List<u8>? {
   claim if result is some(key) { key == key_of(line) }
 
   if not line.names_host_or_app() { return none }

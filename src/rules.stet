@@ -28,8 +28,10 @@ table Mistake    | message: Str {
 
 pub fn Rules.new() -> Rules { Rules {} }
 
+pub fn Rules.is_empty(self) -> Bool { @list.is_empty() }
+
 // What the first `starts` or `continues` rule that applies to a line and matches it says.
-pub fn Rules.decision(self, line: Header) -> Decision? {
+pub inline fn Rules.decision(self, line: Header) -> Decision? {
   for rule in @list {
     :decide(verdict, pattern) = rule.action else continue
     if rule.applies_to(line) and pattern.matches(first_line(line.text)) {
@@ -41,7 +43,7 @@ pub fn Rules.decision(self, line: Header) -> Decision? {
 }
 
 // What the first `pause` rule that applies to a line allows before it.
-pub fn Rules.pause(self, line: Header) -> Duration? {
+pub inline fn Rules.pause(self, line: Header) -> Duration? {
   for rule in @list {
     if rule.action is :pause(longest) and rule.applies_to(line) { return longest }
   }

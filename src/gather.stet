@@ -24,6 +24,7 @@ pub type Gatherer {
   claim every key, number in @latest {
     0 <= number - @emitted < @waiting.size and @waiting.items()[number - @emitted].sender == key
   }
+  claim every owner in @waiting.items() { owner.is_keyed_by(@rules) }
 
 pub fn Gatherer.new(rules: Rules) -> Gatherer { Gatherer { rules } }
 
@@ -60,9 +61,11 @@ type Owner {
   first_line: ProofOnly<List<u8>>,
 }
   claim @first_line.is_prefix_of(@message)
-  claim if @sender is some(key) {
-    header.parse(@first_line) is some(first) and key == key_of(first)
-  }
+
+spec fn Owner.is_keyed_by(self, rules: Rules) -> Bool {
+  key = @sender else return true
+  header.parse(@first_line) is some(first) and key == key_of(first, rules.kept_data(first))
+}
 
 // `text` is what follows the line's header.
 fn Owner.new(line: [u8], text: [u8]) -> Owner {
@@ -156,11 +159,22 @@ fn Gatherer.add_with_header(edit self, line: [u8], parsed: Header, edit tally: T
     and takes_in((old self).messages(), @messages(), line, number - @emitted)
   claim @emitted == old @emitted
 
-  // The line only joins a message that began with the same header, timestamp aside.
+  // A line that a `starts` rule decides begins a message, and changes no other.
+  claim if @rules.decision(parsed) is some(made) and made.verdict is :starts {
+    @messages() == (old self).messages() + [line]
+  }
+
+  // The line only joins a message that began with the same header, apart from its timestamp and the
+  // elements that the rules ignore.
   claim if @waiting.size == old @waiting.size {
     @current is some(number)
       and header.parse(@waiting.items()[number - @emitted].first_line) is some(first)
-      and is_same_sender(first, parsed)
+      and is_same_sender(first, parsed, @rules)
+  }
+
+  // With no rules, only the line's shape and the two seconds decide.
+  claim if @rules.is_empty() {
+    (@waiting.size == old @waiting.size) == (old self).joins_by_default(parsed)
   }
 
   @has_had_header = true
@@ -174,11 +188,17 @@ fn Gatherer.add_with_header(edit self, line: [u8], parsed: Header, edit tally: T
     sender_of(parsed, @rules.compared_data(parsed))
   }
 
+  prove if @rules.is_empty() and sender is some(key) {
+    key == key_of(parsed, parsed.structured_data)
+  }
+
   if sender is some(key) and @latest.get(key) is some(number) {
     edit owner = @waiting[number - @emitted]
     if owner.is_continued_by(parsed, decision?.verdict, @rules.pause(parsed) else default_pause) {
-      prove if header.parse(owner.first_line) is some(first) { is_same_sender(first, parsed) } by {
-        if header.parse(owner.first_line) is some(first) { keys_differ(first, parsed) }
+      prove if header.parse(owner.first_line) is some(first) {
+        is_same_sender(first, parsed, @rules)
+      } by {
+        if header.parse(owner.first_line) is some(first) { keys_differ(first, parsed, @rules) }
       }
 
       owner.attach(parsed.text)
@@ -196,7 +216,17 @@ fn Gatherer.add_with_header(edit self, line: [u8], parsed: Header, edit tally: T
   })
 }
 
+spec fn Gatherer.joins_by_default(self, line: Header) -> Bool {
+  if not line.names_host_or_app() { return false }
+
+  number = @latest.get(key_of(line, line.structured_data)) else return false
+  owner = @waiting.items()[number - @emitted]
+  owner.trace_goes_on(line.text) and are_close(owner.timestamp, line.timestamp, 2s)
+}
+
 fn Gatherer.begin(edit self, take owner: Owner) {
+  proved require owner.is_keyed_by(@rules)
+
   number = @emitted + @waiting.size
   if owner.sender is some(key) { @latest[key] = number }
   @current = number
@@ -213,7 +243,8 @@ fn Gatherer.emit_first<E>(edit self, emit: fn([u8]) fails E) {
 // All of a header but its timestamp and its ignored elements, since that's all that attaching a
 // line may drop. Returns none if the header doesn't say who sent it.
 inline fn sender_of(line: Header, compared_data: [u8]) -> List<u8>? {
-  claim if result is some(key) { key == key_of(line) }
+  claim (result is not none) == line.names_host_or_app()
+  claim if result is some(key) { key == key_of(line, compared_data) }
 
   if not line.names_host_or_app() { return none }
 
@@ -226,18 +257,18 @@ inline fn sender_of(line: Header, compared_data: [u8]) -> List<u8>? {
   key
 }
 
-spec fn key_of(line: Header) -> [u8] {
-  rest = line.process + [' '] + (line.message_id + [' '] + (line.structured_data + [' ']))
+spec fn key_of(line: Header, compared_data: [u8]) -> [u8] {
+  rest = line.process + [' '] + (line.message_id + [' '] + (compared_data + [' ']))
   [u8(line.priority)] + (line.host + [' '] + (line.app + [' '] + rest))
 }
 
-spec fn is_same_sender(one: Header, other: Header) -> Bool {
+spec fn is_same_sender(one: Header, other: Header, rules: Rules) -> Bool {
   one.priority == other.priority
     and one.host == other.host
     and one.app == other.app
     and one.process == other.process
     and one.message_id == other.message_id
-    and one.structured_data == other.structured_data
+    and rules.kept_data(one) == rules.kept_data(other)
 }
 
 fn are_close(earlier: [u8], later: [u8], max_pause: Duration) -> Bool {

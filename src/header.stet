@@ -153,8 +153,12 @@ fn structured_data_size(bytes: [u8]) -> Size? {
 
 // A header's structured data, less the elements that have any of these IDs.
 pub fn without_elements(structured_data: [u8], ids: [[u8]]) -> List<u8> {
+  claim result == other_elements(structured_data, ids)
+
   var kept = List<u8>(), rest = structured_data
   while not rest.is_empty() {
+    invariant kept + other_elements(rest, ids) == other_elements(structured_data, ids)
+
     size = element_size(rest) else panic("a header's elements are whole")
     (id, _) = rest[1..size - 1].cut(' ')
     if not ids.has(id) { kept.extend(rest[..size]) }
@@ -164,8 +168,19 @@ pub fn without_elements(structured_data: [u8], ids: [[u8]]) -> List<u8> {
   kept
 }
 
+pub spec fn other_elements(elements: [u8], ids: [[u8]]) -> [u8] {
+  decreases elements.size
+  claim if ids.is_empty() { result == elements }
+
+  size = element_size(elements) else return elements
+  later = other_elements(elements[size..], ids)
+  if ids.has(elements[1..size - 1].cut(' ').0) { later } else { elements[..size] + later }
+}
+
 // An element is like [id key="value"], where a backslash in a value escapes the next byte.
 fn element_size(bytes: [u8]) -> Size? {
+  claim if result is some(size) { 2 <= size <= bytes.size and bytes[size - 1] == ']' }
+
   if not bytes.starts_with("[") { return none }
 
   var is_quoted = false, is_escaped = false

@@ -32,6 +32,15 @@ pub fn Rules.is_empty(self) -> Bool { @list.is_empty() }
 
 // What the first `starts` or `continues` rule that applies to a line and matches it says.
 pub inline fn Rules.decision(self, line: Header) -> Decision? {
+  claim if @list.first_where(rule => rule.decides(line)) is some(first) {
+    result is some(made)
+      and first.action is :decide(verdict, _)
+      and made.verdict == verdict
+      and made.line_number == first.line_number
+  } else {
+    result is none
+  }
+
   for rule in @list {
     :decide(verdict, pattern) = rule.action else continue
     if rule.applies_to(line) and pattern.matches(first_line(line.text)) {
@@ -53,6 +62,8 @@ pub inline fn Rules.pause(self, line: Header) -> Duration? {
 
 // A line's structured data, less the elements that the rules leave out when headers are compared.
 pub fn Rules.compared_data(self, line: Header) -> List<u8> {
+  claim result == @kept_data(line)
+
   var ignored = List<[u8]>()
   for rule in @list {
     if rule.action is :ignore(id) and rule.applies_to(line) { ignored.push(id) }
@@ -60,6 +71,20 @@ pub fn Rules.compared_data(self, line: Header) -> List<u8> {
 
   if ignored.is_empty() { return line.structured_data }
   header.without_elements(line.structured_data, ignored)
+}
+
+pub spec fn Rules.kept_data(self, line: Header) -> [u8] {
+  claim if @is_empty() { result == line.structured_data }
+
+  header.other_elements(line.structured_data, @list.filter_map(rule => rule.ignored_id(line)))
+}
+
+spec fn Rule.ignored_id(self, line: Header) -> [u8]? {
+  if @action is :ignore(id) and @applies_to(line) { some(id[..]) } else { none }
+}
+
+spec fn Rule.decides(self, line: Header) -> Bool {
+  @action is :decide(_, pattern) and @applies_to(line) and pattern.matches(first_line(line.text))
 }
 
 fn Rule.applies_to(self, line: Header) -> Bool {

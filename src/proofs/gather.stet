@@ -8,7 +8,7 @@ pub data Line { bytes: List<u8>, is_alone: Bool }
 // Where a line's text went: which message has it, and where in that message it ends.
 pub data Place { message: Int, end: Int }
 
-// Gathers a whole stream. Returns its messages, and each line's place.
+// Gathers a whole stream, under any rules. Returns its messages, and each line's place.
 pub fn gather_all(lines: [Line], rules: Rules) -> (List<List<u8>>, List<Place?>) {
   // Every line's text is in a message, in a place of its own, after that message's earlier lines.
   claim has_every_text(result.0, lines, result.1) and are_apart(lines, result.1)
@@ -116,7 +116,8 @@ spec fn is_placed(was: [List<u8>], now: [List<u8>], line: Line, found: Place?) -
 }
 
 // Two senders never share a key, since a space ends each word in it.
-proof fn keys_differ(one: Header, other: Header) {
-  require header.has_single_words(one), header.has_single_words(other), key_of(one) == key_of(other)
-  claim is_same_sender(one, other)
+proof fn keys_differ(one: Header, other: Header, rules: Rules) {
+  require header.has_single_words(one), header.has_single_words(other)
+  require key_of(one, rules.kept_data(one)) == key_of(other, rules.kept_data(other))
+  claim is_same_sender(one, other, rules)
 }

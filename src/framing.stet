@@ -73,6 +73,8 @@ fn examine_from_start(opening: [u8], is_all: Bool) -> Evidence {
   }
 
   var rest = opening[counted.gap_size(opening)..]
+
+  // A stream that's nothing but frames has no line ending to skip before the first.
   prove every messages: List<List<u8>> {
     if opens(opening, is_all, messages) { rest == opening }
   }

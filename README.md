@@ -6,9 +6,9 @@ writes one counted stream. A message that's too large becomes numbered pieces, w
 
 Build it with `stet build -o logframe`.
 
-    logframe normalize [--limit BYTES] [--framing [FILE=]KIND] [-o FILE] [FILE...]
+    logframe normalize [--limit BYTES] [--framing [FILE=]KIND] [--rules FILE] [-o FILE] [FILE...]
     logframe rejoin [-o FILE] [FILE...]
-    logframe inspect [--framing [FILE=]KIND] [FILE...]
+    logframe inspect [--framing [FILE=]KIND] [--rules FILE] [FILE...]
 
 With no FILE, or `-`, it reads standard input. The limit is 1024 unless you give one, and at least 64.
 It includes a frame's count, and the space after that.
@@ -37,7 +37,7 @@ user.info  app=db
 |-|-|
 | 0 | Everything was written. |
 | 1 | A stream was damaged, or a message couldn't be rejoined. The rest was written. |
-| 2 | The command line was wrong, or a file couldn't be read or written, or was replaced before its turn. |
+| 2 | The command line or a rule was wrong, or a file couldn't be read or written, or was replaced before its turn. |
 | 3 | A stream fits both framings. Nothing was written. |
 
 ## Framing
@@ -80,7 +80,7 @@ lines, `counted` reads it from its start.
 A header is a priority such as `<13>`, with any RFC 5424 or BSD fields after it. A BSD timestamp's day
 needn't be padded, and its seconds may have up to six decimal places, as in `Jan 6 07:14:29.123`.
 
-Within one stream:
+Within one stream, unless [your rules](#your-own-rules) say otherwise:
 - A line with no header joins the message that got the line before it.
 - But one that begins with a timestamp, a host and a tag, as in `Jan  6 07:14:29 db pg[7]: up`, always
   begins a message of its own. No priority is added, and `inspect` shows `(no header)`. Once the stream
@@ -90,13 +90,73 @@ Within one stream:
   Python traceback. Other senders' messages may come in between. Its timestamp is dropped.
 
 With a header on every line, these traces stay in shreds, though no text is lost:
-- those whose structured data changes, as with `sequenceId`, since attaching would drop that
-- Python's chained exceptions, and the later lines of an exception's own text
+- those whose structured data changes, as with `sequenceId`, unless an `ignore` rule lets it be dropped
+- Python's chained exceptions, and the later lines of an exception's own text, unless a `continues` rule
+  matches them
 - those interrupted by a counted message that holds a piece's marker, even as a quotation
 
 A message is held until 1,000 more have begun or its stream ends, so the output of a slow pipe lags.
 **A signal loses the messages that are held,** and only the exit code says so. So don't feed it a pipe
 that never ends, such as `tail -f`.
+
+## Your own rules
+`--rules FILE` gives each sender its own continuation rules. Each line is a rule, with a host, an app, a
+kind and a value between spaces or tabs. Blank lines, lines whose first field begins with `#`, and an
+opening byte-order mark are skipped, and CR LF is fine.
+
+```rules
+# Python, with chained tracebacks. Each log record begins with its date, and no other line does.
+web* shop starts "20[0-9][0-9]-*"
+web* shop continues "*"
+
+# A Go panic.
+* api starts "panic: *"
+* api continues ""
+* api continues "\[signal *"
+* api continues "goroutine [0-9]*:"
+* api continues "[a-z]*.*(*)"
+* api continues "panic(*)"
+* api continues "...* frames elided..."
+* api continues "created by *"
+* api continues "exit status [0-9]*"
+
+# A Java exception, with the log line before it. Its frames and causes need no rule.
+* billing continues "[a-z]*.*Exception"
+* billing continues "[a-z]*.*Exception: *"
+* billing continues "[a-z]*.*Error"
+* billing continues "[a-z]*.*Error: *"
+
+# A slow sender, and a sequenceId that changes on every line.
+* batch pause 30
+* * ignore meta
+```
+
+A rule applies, in either framing, to a line whose header's host and app match its first two fields,
+which are unquoted patterns. The app excludes the process number, and a missing host or app is empty. No
+rule applies to a line with no priority, a header that names neither, or a counted piece.
+
+| Kind and value | What it does |
+|-|-|
+| `starts "PATTERN"` | The line begins a message, even if it's indented or would end a Python traceback. |
+| `continues "PATTERN"` | The line joins the latest message with the same header, as an indented one does. If there's none, or the pause was too long, it begins one. |
+| `pause SECONDS` | The first that applies replaces the two seconds. It's a whole number from 0 to 3600. |
+| `ignore ID` | Each that applies leaves out the structured-data elements with exactly this ID when headers are compared. With none left, the data compares as `-`. A message keeps its first line's header whole, and **its other lines' ignored elements are dropped.** |
+
+A quoted pattern ends at the rule's last quote, and is matched against the text after the header, up to
+any LF or CR LF. The first `starts` or `continues` rule that applies and matches decides. If none does,
+the line is judged as it is without rules, though `pause` and `ignore` still count.
+
+**Patterns** match the whole text, and case matters. `*` is any run of characters, `?` is one, `[a-z_]`
+is one of a set, and `[!a-z_]` is one outside it. `\t` is a tab, and `\` makes any other character
+literal, in sets too. A byte that isn't UTF-8 is one character. At worst, the time that a match takes
+grows as the text's size times the pattern's.
+
+**To check your rules,** run `inspect`. After its last stream it prints a line such as
+`== rules line 2: matched 3` for each `starts` and `continues` rule. That counts the lines that the rule
+decided, over all streams, even those that found nothing to join.
+
+**Mistakes.** The first bad rule is reported with its line number and what's wrong. Then nothing is
+written and the exit code is 2, as it is if the rules file can't be read, is `-`, or is the output.
 
 ## Pieces
 Each piece repeats the message's header, or just its priority if there's no room for that, and then has
@@ -124,11 +184,20 @@ Each proof covers the calls that return, so none rules out a panic or running ou
   or a problem is recorded, and so is one for each message that's still waiting at the end. That
   those pieces are passed on, and the problems printed with exit code 1, is only tested.
 
-**Attaching lines**
+**Attaching lines, whatever your rules say**
 - The text of every line comes out in a message, in a place of its own, after that message's earlier
-  lines. A line's text is what follows its header. Which bytes are the header is only tested.
-- A line with a header only joins a message that began with the same header, timestamp aside. The two
-  seconds, what looks like a continuation, and which message gets a line with no header are only tested.
+  lines, and it's added only once. A line's text is what follows its header. Which bytes are the header
+  is only tested.
+- A line with a header only joins a message that began with the same header, apart from its timestamp
+  and the elements that your rules ignore, so never another host's or app's. Finding the elements and
+  their IDs, the pause, what looks like a continuation, and which message gets a line with no header are
+  only tested.
+- Of the `starts` and `continues` rules that are found to apply to a line and match it, the first
+  decides. If that's `starts`, the line begins a message, and changes no other. Reading the rules, which
+  of them apply and match, what `continues` does, and `inspect`'s counts are only tested.
+- With no rules, no element is ignored, and a line with a header joins its sender's latest message just
+  if it's found to look like a continuation and to be within two seconds. Keeping track of which message
+  is the latest is only tested.
 - A line with no priority that's found to name its time, host and app begins a message, and changes no
   other. Recognizing such a line is only tested.
 

@@ -799,3 +799,41 @@ test "no rule decides a counted piece, and the counts follow damage but not a qu
     expect asked.exit_code == 3 and asked.stdout == ""
   })
 }
+
+const readme: [u8] = embed "../README.md"
+
+const go_panic = """
+  panic: runtime error: invalid memory address or nil pointer dereference
+  [signal SIGSEGV: segmentation violation code=0x1 addr=0x0 pc=0x4a6654]
+
+  goroutine 17 [running]:
+  panic(\{0x4b68c0?, 0x58c330?})
+  \truntime/panic.go:860 +0x13a
+  main.(*Shop).pay(0x0?, \{0x0?, 0x0?})
+  \tshop.go:5 +0x34
+  ...12 frames elided...
+  created by main.main in goroutine 1
+  \tshop.go:6 +0x72
+  exit status 2
+  """
+
+const java_frames = "\tat Shop.pay(Shop.java:12)\nCaused by: java.io.IOException\n\t... 8 more"
+
+test "the rules in README.md keep each trace whole, and apart from the records around it"
+    with scenarios {
+  (_, some(after)) = readme.cut_bytes("```rules\n") else panic("it has rules")
+  thrown = "java.lang.{each("IllegalStateException", "OutOfMemoryError")}{each("", ": no card")}"
+  (app, trace) = each(
+    ("shop", chained_traceback),
+    ("api", go_panic),
+    ("billing", "ERROR pay failed\n{thrown}\n{java_frames}"),
+  )
+
+  sender = "<11>Jan  6 07:14:29 web1 {app}[7]: "
+  texts = ["2027-01-06 up", trace, trace, "2027-01-06 called shop.pay (twice)"]
+  check_rules(
+    after.cut_bytes("```").0.utf8_lossy(),
+    texts.join("\n").lines().map(text => sender + text),
+    texts.map(text => sender + text),
+  )
+}

@@ -68,3 +68,4 @@ None.
   every real character.
 - A space or a tab ends a rule's host or app even after a `\`, and quotes there are literal.
 - Anything after a rule's value is an extra field, even if it begins with `#`.
+- If `--rules` is given twice, only the last file is read.

@@ -1,7 +1,12 @@
 # Notes
 
 ## Open questions about the spec
-None.
+- **What should `--escape-newlines` do with a `#012` that's already in a message?** Left alone, it would
+  come back as an LF with nothing said, against rule 3. So its `#` is escaped too, and the receiver gets
+  `#043012`. The other way is to send it as it is with a warning, and give up getting it back exactly.
+- **May an escaped LF change how a header is read?** It can where no space comes between them, as in
+  `app:#012` or RFC 5424's `- -#012`, so a receiver may misread that header's fields. It's written that
+  way all the same, since an added space would change the text. Rule 8 then goes by the escaped message.
 
 ## Rules that must always hold
 1. Nothing that my receiver is sent exceeds its limit.
@@ -21,6 +26,8 @@ None.
     line with a header never joins another stream's, host's or app's message.
 13. A line that a `starts` rule decides always begins a message.
 14. With no rules, every answer is as it was before there were rules.
+15. With `--escape-newlines`, no frame that's written holds an LF.
+16. Without `--escape-newlines` and `--restore-newlines`, every answer is as it was before them.
 
 ## Other rules
 - Streams are written one after another, as they were named, and each one's messages in the order
@@ -60,6 +67,8 @@ None.
   or across one.
 - `rejoin` reads only counted streams, and attaches no lines. It writes a message when its last piece
   arrives, and leftover pieces at the end.
+- Newlines are escaped in the whole of a message, even in its header or in a piece from an earlier run.
+  A stream that's escaped twice has to be restored twice.
 - `-o` replaces its file all at once, and refuses a file that's an input, even as standard input.
 - A pipe can only be named once, by whatever name, whether as a stream or as the rules file.
 - The rules are read before any stream, so a bad rule is reported in place of a question about framing.

@@ -7,6 +7,7 @@ import ./bookmark { Bookmark }
 import ./counted
 import ./framing { Choice, Framing }
 import ./listing
+import ./newlines
 import ./pieces
 import ./rejoin { Rejoiner }
 import ./rules { Rules, Tally }
@@ -28,6 +29,7 @@ data Normalize {
   limit: pieces.Limit = 1024,   // the most bytes in a frame, with its count
   framing: List<cli.AnyText>,   // counted or newline, for one stream or for all
   rules: cli.File?,             // each sender's own continuation rules
+  escape_newlines: Bool,        // write each LF in a message as #012
 }
 
 data Rejoin {
@@ -233,14 +235,14 @@ fn normalize(options: Normalize) -> u8 {
   rules = read_rules(options.rules, inputs, out)
   var settled = settle_framings(inputs, options.framing)
   var exit_code = u8(0)
-  io.save_or_print(out, add => exit_code = write_frames(edit settled, rules, options.limit, add))
+  io.save_or_print(out, add => exit_code = write_frames(edit settled, rules, options, add))
   exit_code
 }
 
 fn write_frames(
   edit settled: List<Stream>,
   rules: Rules,
-  limit: pieces.Limit,
+  options: Normalize,
   add: fn([u8]) fails io.Error,
 ) -> u8 {
   claim if succeeds and streams.each_frame returned some(_) { result == exit_damaged }
@@ -249,11 +251,19 @@ fn write_frames(
   var exit_code = u8(0), tally = Tally(rules)
   for edit stream in settled {
     stream.each_message(rules, edit tally, edit exit_code, message => {
-      for frame in pieces.frames(message, limit) { add(frame) }
+      for frame in frames_of(message, options) { add(frame) }
     })
   }
 
   exit_code
+}
+
+fn frames_of(message: [u8], options: Normalize) -> List<List<u8>> {
+  if options.escape_newlines {
+    pieces.frames(newlines.escape(message), options.limit)
+  } else {
+    pieces.frames(message, options.limit)
+  }
 }
 
 fn rejoin_pieces(options: Rejoin) -> u8 {

@@ -837,3 +837,42 @@ test "the rules in README.md keep each trace whole, and apart from the records a
     texts.map(text => sender + text),
   )
 }
+
+test "a trace is put together, and then sent as one line" with scenarios {
+  (web, db) = ("<11>Jan  6 07:14:29 web app: ", "<14>Jan  6 07:14:29 db pg: up")
+  input = "{web}boom\r\n{db}\n{web}\tat Shop.pay(Shop.java:12)\n\n\tat Shop.main(Shop.java:3)\n"
+  with_tool(() => {
+    expect run_command("normalize --escape-newlines", input: input) == printed(
+      "97 {web}boom#012\tat Shop.pay(Shop.java:12)#012#012\tat Shop.main(Shop.java:3)29 {db}"
+    )
+  })
+}
+
+test "an LF inside a count is escaped, even at the message's end" with scenarios {
+  input = "18 <14>db: up\r\nagain\n\n13 <14>db: café\n"
+  with_tool(() => {
+    expect run_command("normalize --escape-newlines", input: input)
+      == printed("24 <14>db: up\r#012again#01213 <14>db: café")
+  })
+}
+
+test "rules see the text before it's escaped" with scenarios {
+  input = "13 <11>app: boom20 <11>app: detail\nmore13 <11>app: next"
+  with_tool(() => {
+    write_file("rules", "* app continues \"detail\"\n")
+    expect run_command("normalize --escape-newlines --rules rules", input: input)
+      == printed("31 <11>app: boom#012detail#012more13 <11>app: next")
+  })
+}
+
+const declined = "<11>app: payment was declined\n\tat Shop.pay\n\tat Shop.checkout"
+const declined_start = "59 <11>app: [piece 1/2 b6f84ed4] payment was declined#012\tat S"
+const declined_end = "58 <11>app: [piece 2/2 b6f84ed4] hop.pay#012\tat Shop.checkout"
+
+test "a message that only fits until it's escaped is divided" with scenarios {
+  with_tool(() => {
+    expect run_command("normalize --limit 64", input: "{declined}\n") == printed("60 {declined}")
+    expect run_command("normalize --escape-newlines --limit 64", input: "{declined}\n")
+      == printed(declined_start + declined_end)
+  })
+}

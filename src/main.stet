@@ -18,6 +18,7 @@ const exit_failed = u8(2)
 const exit_undecided = u8(3)
 
 // Rewrites syslog streams as one counted stream, for a receiver with a strict size limit.
+// To send each message as one line, use normalize --escape-newlines and rejoin --restore-newlines.
 type Command =
   | normalize(Normalize)  // write the streams as one counted stream
   | rejoin(Rejoin)        // put the divided messages of a counted stream back together
@@ -35,6 +36,7 @@ data Normalize {
 data Rejoin {
   files: List<cli.FileOrDash>,  // the counted streams, or else standard input
   out: cli.FileOrDash?,         // where to write, in place of standard output
+  restore_newlines: Bool,       // turn each #012 from --escape-newlines back into an LF
 }
 
 data Inspect {
@@ -270,16 +272,17 @@ fn rejoin_pieces(options: Rejoin) -> u8 {
   claim if succeeds and streams.each_frame returned some(_) { result == exit_damaged }
 
   inputs = inputs_of(options.files)
+  out = output_path(options.out, inputs)
   var exit_code = u8(0)
-  io.save_or_print(output_path(options.out, inputs), add => exit_code = write_rejoined(inputs, add))
+  io.save_or_print(out, add => exit_code = write_rejoined(inputs, options.restore_newlines, add))
   exit_code
 }
 
 // The inputs share one Rejoiner, since a receiver may start a new file between two pieces.
-fn write_rejoined(inputs: [Input], add: fn([u8]) fails io.Error) -> u8 {
+fn write_rejoined(inputs: [Input], restores_newlines: Bool, add: fn([u8]) fails io.Error) -> u8 {
   claim if succeeds and streams.each_frame returned some(_) { result == exit_damaged }
 
-  var rejoiner = Rejoiner(), exit_code = u8(0)
+  var rejoiner = Rejoiner(restores_newlines), exit_code = u8(0)
   for input in inputs {
     invariant if streams.each_frame returned some(_) { exit_code == exit_damaged }
 

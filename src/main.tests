@@ -256,11 +256,22 @@ table Fragment | text: Str {
   count        | "5 "
   priority     | "<13>"
   marker       | "[piece 1/1 00000000] "
+  escaped      | "#012"
+  escaped_hash | "#043012"
   wide         | "😀€é"
   filler       | "the quick brown fox jumps over the lazy dog"
 }
 
 fn spelled(text: [Fragment]) -> Text { text.map(fragment => fragment.text).join("") }
+
+fn check_frames_fit(stream: [u8], limit: Int) {
+  var rest = stream
+  while not rest.is_empty() {
+    :whole(_, after) = counted.read_frame(rest) else panic("the output is counted")
+    expect rest.size - after.size <= limit
+    rest = after
+  }
+}
 
 test "counted messages fit the limit, and come back as they were sent" (
   texts: [List<Fragment>],
@@ -272,14 +283,7 @@ test "counted messages fit the limit, and come back as they were sent" (
   with_tool(() => {
     sent = run_command("normalize --limit {limit}", input: input)
     expect sent.exit_code == 0 and sent.stderr.is_empty()
-
-    var rest = sent.stdout.bytes
-    while not rest.is_empty() {
-      :whole(_, after) = counted.read_frame(rest) else panic("the output is counted")
-      expect rest.size - after.size <= limit
-      rest = after
-    }
-
+    check_frames_fit(sent.stdout, limit)
     expect run_command("rejoin", input: sent.stdout) == printed(input.utf8_lossy())
   })
 }
@@ -874,5 +878,87 @@ test "a message that only fits until it's escaped is divided" with scenarios {
     expect run_command("normalize --limit 64", input: "{declined}\n") == printed("60 {declined}")
     expect run_command("normalize --escape-newlines --limit 64", input: "{declined}\n")
       == printed(declined_start + declined_end)
+  })
+}
+
+test "newlines are restored in rejoined and whole messages, but only on request" with scenarios {
+  whole = "23 <14>db: up#012again#012"
+  input = declined_end + whole + declined_start
+  with_tool(() => {
+    expect run_command("rejoin --restore-newlines", input: input)
+      == printed("17 <14>db: up\nagain\n60 {declined}")
+    expect run_command("rejoin", input: input)
+      == printed("{whole}66 <11>app: payment was declined#012\tat Shop.pay#012\tat Shop.checkout")
+  })
+}
+
+test "a piece that's left over isn't restored" with scenarios {
+  input = "{declined_end}19 <14>db: up#012again"
+  with_tool(() => {
+    expect run_command("rejoin --restore-newlines", input: input) == CommandResult {
+      exit_code: 1,
+      stdout: "16 <14>db: up\nagain{declined_end}",
+      stderr: "logframe: message b6f84ed4 has only 1 of its 2 pieces, so it was left in pieces\n",
+    }
+  })
+}
+
+test "pieces that don't match their checksum aren't restored" with scenarios {
+  input = declined_start + declined_end.replace("pay", "buy")
+  with_tool(() => {
+    expect run_command("rejoin --restore-newlines", input: input) == CommandResult {
+      exit_code: 1,
+      stdout: input,
+      stderr: "logframe: message b6f84ed4 doesn't match its checksum, so it was left in pieces\n",
+    }
+  })
+}
+
+test "a #012 that was cut between two pieces is restored" with scenarios {
+  input = "59 <11>app: [piece 1/2 a341229f] payment was declined by bank#"
+    + "59 <11>app: [piece 2/2 a341229f] 012\tat Shop.pay(Shop.java:12)"
+  with_tool(() => {
+    expect run_command("rejoin --restore-newlines", input: input)
+      == printed("64 <11>app: payment was declined by bank\n\tat Shop.pay(Shop.java:12)")
+  })
+}
+
+test "a #012 that a sender wrote doesn't come back as a newline" with scenarios {
+  (message, sent) = ("26 <14>db: order #0123\nfailed", "32 <14>db: order #0430123#012failed")
+  with_tool(() => {
+    expect run_command("normalize --escape-newlines", input: message) == printed(sent)
+    expect run_command("rejoin --restore-newlines", input: sent) == printed(message)
+  })
+}
+
+test "escaped messages fit the limit, hold no LF, and come back as they were sent" (
+  texts: [List<Fragment>],
+  extra: u8,
+) with scenarios {
+  limit = 64 + Int(extra)
+  input = (texts + [[], []]).flat_map(text => counted.frame("<11>{spelled(text)}"))
+  escaping = "normalize --escape-newlines --limit {limit}"
+  with_tool(() => {
+    sent = run_command(escaping, input: input)
+    expect sent.exit_code == 0 and sent.stderr.is_empty() and not sent.stdout.has('\n')
+    check_frames_fit(sent.stdout, limit)
+    expect run_command("rejoin --restore-newlines", input: sent.stdout)
+      == printed(input.utf8_lossy())
+
+    twice = run_command(escaping, input: sent.stdout).stdout
+    expect run_command("rejoin --restore-newlines", input: twice) == sent
+  })
+}
+
+test "each newline option is a flag of just one command, and is in the help" with scenarios {
+  (owner, option) = each(("normalize", "--escape-newlines"), ("rejoin", "--restore-newlines"))
+  with_tool(() => {
+    expect run_command("--help").stdout.contains("{owner} {option}")
+    expect run_command("{owner} --help").stdout.contains("\n  {option}  ")
+    expect run_command("{owner} {option}=true counts").exit_code == 2
+    for command in ["normalize", "rejoin", "inspect"] {
+      expect run_command("{command} {option} counts").exit_code
+        == if command == owner { 0 } else { 2 }
+    }
   })
 }

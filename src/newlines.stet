@@ -1,4 +1,4 @@
-// Writes a message as one line, with rsyslog's #012 for each LF.
+// Writes a message as one line, with rsyslog's #012 for each LF, and turns that back.
 //
 // A #012 that's already in the text mustn't come back as an LF, so its # is escaped in the same
 // way, which gives #043012. The same then goes for #043012, #043043012 and so on, and for no
@@ -6,6 +6,7 @@
 
 const newline_code = "012"
 const hash_code = "043"
+const code_size = 3
 const escapable = ascii_set("\n#")
 
 pub fn escape(message: [u8]) -> List<u8> {
@@ -24,6 +25,19 @@ pub fn escape(message: [u8]) -> List<u8> {
 
   line.extend(rest)
   line
+}
+
+pub fn restore(line: [u8]) -> List<u8> {
+  var message = List<u8>(), rest = line
+  while rest.find('#') is some(at) {
+    message.extend(rest[..at])
+    rest = rest[at + 1..]
+    message.push(if rest.starts_with(newline_code) { '\n' } else { '#' })
+    if starts_with_code(rest) { rest = rest[code_size..] }
+  }
+
+  message.extend(rest)
+  message
 }
 
 // Whether a # before this text would be read as an escape.

@@ -2,6 +2,7 @@
 part proofs/rejoin
 
 import ./counted
+import ./newlines
 import ./pieces { Piece }
 
 // What the pieces of one message share.
@@ -26,7 +27,11 @@ spec fn is_tidy(arrived: Arrived, total: Int) -> Bool {
   every number, copies in arrived { 1 <= number <= total and not copies.is_empty() }
 }
 
-pub type Rejoiner { waiting: Map<Identity, Arrived> = Map(), problems: List<Text> = [] }
+pub type Rejoiner {
+  restores_newlines: Bool,
+  waiting: Map<Identity, Arrived> = Map(),
+  problems: List<Text> = [],
+}
   claim every identity, arrived in @waiting {
     not arrived.is_empty() and is_tidy(arrived, identity.total)
   }
@@ -35,12 +40,12 @@ spec fn Rejoiner.held(self, identity: Identity, number: Int) -> [Held] {
   if @waiting.get(identity) is some(arrived) { copies_of(arrived, number) } else { [] }
 }
 
-pub fn Rejoiner.new() -> Rejoiner { Rejoiner {} }
+pub fn Rejoiner.new(restores_newlines: Bool = false) -> Rejoiner { Rejoiner { restores_newlines } }
 
 // Takes the next message or piece, and passes any message that's now whole to `emit`.
 pub fn Rejoiner.add<E>(edit self, message: [u8], emit: fn([u8]) fails E) {
   piece = pieces.read(message) else {
-    emit(message)
+    @emit_whole(message, emit)
     return
   }
 
@@ -48,11 +53,16 @@ pub fn Rejoiner.add<E>(edit self, message: [u8], emit: fn([u8]) fails E) {
   arrival = Held { message, text_size: piece.text.size }
   complete = @collect(identity, piece.number, arrival) else return
   if assemble(identity, complete) is some(whole) {
-    emit(whole)
+    @emit_whole(whole, emit)
   } else {
     @problems.push("{identity.label()} doesn't match its checksum")
     for held in complete { emit(held.message) }
   }
+}
+
+// Only a whole message is restored. A piece that's passed on has to keep to its checksum.
+fn Rejoiner.emit_whole<E>(self, message: [u8], emit: fn([u8]) fails E) {
+  if @restores_newlines { emit(newlines.restore(message)) } else { emit(message) }
 }
 
 // Keeps a piece. Once there's one of each number, it gives up the earliest of each, in order.

@@ -77,6 +77,16 @@ for limit in [64, 100, 1024, 65536]:
     assert receive(divided, limit) == traces + whole
     assert run("rejoin", stdin=divided) == counted(traces + whole)
 
+# The same go out as one line each, with a message that's full of what escaping writes.
+near_escapes = b"".join(rng.choices([b"\n", b"#", b"012", b"043", b"0"], k=500_000))
+awkward = [*whole, b"<13>codes: " + near_escapes + b"#" + b"043" * 500_000 + b"012"]
+one_line = [re.sub(rb"#(?=(043)*012)", b"#043", m).replace(b"\n", b"#012") for m in traces + awkward]
+for limit in [64, 1024]:
+    options = ["--escape-newlines", "--limit", str(limit)]
+    escaped = run("normalize", *options, "lines", "-", stdin=counted(awkward))
+    assert b"\n" not in escaped and receive(escaped, limit) == one_line
+    assert run("rejoin", "--restore-newlines", stdin=escaped) == counted(traces + awkward)
+
 # A long capture begins with a byte-order mark and then the end of a frame, which is all digits.
 capture = b"\xef\xbb\xbf" + b"9" * 60_000 + counted(traces)
 with open("capture", "wb") as file:

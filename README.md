@@ -6,8 +6,9 @@ writes one counted stream. A message that's too large becomes numbered pieces, w
 
 Build it with `stet build -o logframe`.
 
-    logframe normalize [--limit BYTES] [--framing [FILE=]KIND] [--rules FILE] [-o FILE] [FILE...]
-    logframe rejoin [-o FILE] [FILE...]
+    logframe normalize [--limit BYTES] [--framing [FILE=]KIND] [--rules FILE] [--escape-newlines]
+                       [-o FILE] [FILE...]
+    logframe rejoin [--restore-newlines] [-o FILE] [FILE...]
     logframe inspect [--framing [FILE=]KIND] [--rules FILE] [FILE...]
 
 With no FILE, or `-`, it reads standard input. The limit is 1024 unless you give one, and at least 64.
@@ -163,6 +164,28 @@ Each piece repeats the message's header, or just its priority if there's no room
 `[piece NUMBER/TOTAL CRC-32] ` and some of the text. No piece cuts a character, which is one UTF-8
 code point, so a letter and its combining accent may land in different pieces.
 `rejoin` takes pieces in any order. Those that it can't rejoin are reported, and passed on.
+
+## One line for each message
+If your receiver stores each message as a line, `normalize --escape-newlines` writes every LF in a
+message as `#012`, as rsyslog does. Tabs and CRs stay as they are. `rejoin --restore-newlines` turns
+that back, in the messages that it rejoins and those that came whole, but not in pieces that it passes on.
+
+```console
+$ ./logframe normalize --escape-newlines web.log -o sent
+$ cat sent; echo
+95 <11>Jan  6 07:14:29 web app: boom#012  at Shop.pay(Shop.java:12)#012  at Shop.main(Shop.java:3)
+$ ./logframe rejoin --restore-newlines sent; echo
+89 <11>Jan  6 07:14:29 web app: boom
+  at Shop.pay(Shop.java:12)
+  at Shop.main(Shop.java:3)
+```
+
+Escaping comes after framing is judged and lines are attached, so your rules see the text as it arrived.
+The count, the limit and the checksum go by the escaped message, and a `#012` may be cut between two pieces.
+
+**A `#012` that's already in a message is written as `#043012`,** or it would come back as a newline.
+`#043` is the same kind of escape for the `#`. In turn `#043012` is written as `#043043012`, and so on,
+and restoring takes one `043` away again. Any other `#`, as in `#011` or `#043`, is left alone.
 
 ## What's proved
 Each proof covers the calls that return, so none rules out a panic or running out of memory.

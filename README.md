@@ -207,6 +207,15 @@ Each proof covers the calls that return, so none rules out a panic or running ou
   or a problem is recorded, and so is one for each message that's still waiting at the end. That
   those pieces are passed on, and the problems printed with exit code 1, is only tested.
 
+**Escaping newlines**
+- With `--escape-newlines`, no frame made from a message holds an LF or exceeds the limit, and if the
+  message is valid UTF-8, so is each frame.
+- Escaping changes just the LFs, and each `#` that comes before `012` with only `043`s between.
+- Escaping and framing any non-empty messages, and then rejoining and restoring them, gives back exactly
+  those messages, even if they already held `#012`.
+- With `--restore-newlines`, the rest of what's proved of rejoining still holds, except that each whole
+  message comes out restored. That the pieces which are passed on aren't restored is only tested.
+
 **Attaching lines, whatever your rules say**
 - The text of every line comes out in a message, in a place of its own, after that message's earlier
   lines, and it's added only once. A line's text is what follows its header. Which bytes are the header

@@ -261,7 +261,17 @@ fn write_frames(
 }
 
 fn frames_of(message: [u8], options: Normalize) -> List<List<u8>> {
+  claim every frame in result { frame.size <= options.limit }
+  claim if options.escape_newlines {
+    every frame in result { not frame.has('\n') }
+  }
+
+  claim if is_utf8(message) {
+    every frame in result { is_utf8(frame) }
+  }
+
   if options.escape_newlines {
+    proof newlines.stays_utf8(message)
     pieces.frames(newlines.escape(message), options.limit)
   } else {
     pieces.frames(message, options.limit)

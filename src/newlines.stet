@@ -10,8 +10,13 @@ const code_size = 3
 const escapable = ascii_set("\n#")
 
 pub fn escape(message: [u8]) -> List<u8> {
+  claim result == escaped(message) and not result.has('\n')
+
   var line = List<u8>(), rest = message
   while rest.find_in(escapable) is some(at) {
+    invariant line + escaped(rest) == escaped(message)
+
+    proof escapes_plainly(rest, at)
     line.extend(rest[..at])
     line.push('#')
     if rest[at] == '\n' {
@@ -23,26 +28,118 @@ pub fn escape(message: [u8]) -> List<u8> {
     rest = rest[at + 1..]
   }
 
+  proof escapes_plainly(rest, rest.size)
   line.extend(rest)
   line
 }
 
 pub fn restore(line: [u8]) -> List<u8> {
+  claim result == restored(line)
+
   var message = List<u8>(), rest = line
   while rest.find('#') is some(at) {
+    invariant message + restored(rest) == restored(line)
+
+    proof restores_plainly(rest, at)
     message.extend(rest[..at])
     rest = rest[at + 1..]
     message.push(if rest.starts_with(newline_code) { '\n' } else { '#' })
     if starts_with_code(rest) { rest = rest[code_size..] }
   }
 
+  proof restores_plainly(rest, rest.size)
   message.extend(rest)
   message
 }
 
 // Whether a # before this text would be read as an escape.
 fn starts_with_code(text: [u8]) -> Bool {
+  claim result == is_code(text)
+
   var rest = text
-  while rest.strip_prefix(hash_code) is some(after) { rest = after }
+  while rest.strip_prefix(hash_code) is some(after) {
+    invariant is_code(rest) == is_code(text)
+
+    rest = after
+  }
+
   rest.starts_with(newline_code)
+}
+
+spec fn is_code(text: [u8]) -> Bool {
+  decreases text.size
+
+  text.starts_with("012") or (text.starts_with("043") and is_code(text[3..]))
+}
+
+pub spec fn escaped(message: [u8]) -> [u8] {
+  decreases message.size
+  claim not result.has('\n') and result.size >= message.size
+
+  first = message.first() else return []
+  rest = message[1..]
+  if first == '\n' { return "#012".bytes + escaped(rest) }
+  if first == '#' and is_code(rest) { return "#043".bytes + escaped(rest) }
+  [first] + escaped(rest)
+}
+
+pub spec fn restored(line: [u8]) -> [u8] {
+  decreases line.size
+
+  first = line.first() else return []
+  if line.starts_with("#012") { return ['\n'] + restored(line[4..]) }
+  if line.starts_with("#043") and is_code(line[4..]) { return ['#'] + restored(line[4..]) }
+  [first] + restored(line[1..])
+}
+
+// Any message comes back exactly, even one that already holds escapes.
+pub proof fn is_undone(message: [u8]) {
+  decreases message.size
+  claim restored(escaped(message)) == message
+
+  if message.size > 0 {
+    is_undone(message[1..])
+    keeps_code(message[1..])
+  }
+}
+
+pub proof fn stays_utf8(message: [u8]) {
+  decreases message.size
+  claim if is_utf8(message) { is_utf8(escaped(message)) }
+
+  if is_utf8(message) and message.size > 0 {
+    width = utf8_width(message[0])
+    stays_utf8(message[width..])
+    if message[0] is not '\n' | '#' { escapes_plainly(message, width) }
+  }
+}
+
+// Escaping what follows a # doesn't change how that # is read.
+proof fn keeps_code(text: [u8]) {
+  decreases text.size
+  claim is_code(escaped(text)) == is_code(text)
+
+  prove escaped(text).starts_with("012") == text.starts_with("012") by { unfold escaped(text) 4 }
+  prove escaped(text).starts_with("043") == text.starts_with("043") by { unfold escaped(text) 4 }
+
+  if text.starts_with("043") {
+    escapes_plainly(text, 3)
+    keeps_code(text[3..])
+  }
+}
+
+proof fn escapes_plainly(text: [u8], size: Int) {
+  require 0 <= size <= text.size, every at in 0..size { text[at] is not '\n' | '#' }
+  decreases size
+  claim escaped(text) == text[..size] + escaped(text[size..])
+
+  if size > 0 { escapes_plainly(text[1..], size - 1) }
+}
+
+proof fn restores_plainly(text: [u8], size: Int) {
+  require 0 <= size <= text.size, every at in 0..size { text[at] != '#' }
+  decreases size
+  claim restored(text) == text[..size] + restored(text[size..])
+
+  if size > 0 { restores_plainly(text[1..], size - 1) }
 }

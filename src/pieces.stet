@@ -30,7 +30,7 @@ pub data Piece {
 }
 
 pub fn checksum_of(message: [u8]) -> List<u8> {
-  claim result.size == checksum_size and is_utf8(result)
+  claim result.size == checksum_size and is_utf8(result) and not result.has('\n')
 
   codec.hex(crc.crc32(0, message).be_bytes()).into_bytes()
 }
@@ -54,6 +54,10 @@ pub fn frames(message: [u8], limit: Limit) -> List<List<u8>> {
     every frame in result { is_utf8(frame) }
   }
 
+  claim if not message.has('\n') {
+    every frame in result { not frame.has('\n') }
+  }
+
   // A message that would be mistaken for a piece is wrapped in one, so that it comes back as it is.
   if message.size + digit_count(message.size) < limit and read(message) is none {
     proof counted.count_is_utf8(message)
@@ -65,11 +69,15 @@ pub fn frames(message: [u8], limit: Limit) -> List<List<u8>> {
   var framed = List<List<u8>>()
   for at, piece in divided {
     invariant are_frames_of(framed, divided[..at])
+    invariant if not message.has('\n') {
+      every frame in framed { not frame.has('\n') }
+    }
 
     bytes = piece.bytes()
     proof has_fewer_digits(bytes.size, limit)
     proof spelling_is_utf8(piece)
     proof counted.count_is_utf8(bytes)
+    proof adds_no_newline(divided, message, checksum, at)
     framed.push(counted.frame(bytes))
   }
 
@@ -164,6 +172,17 @@ pub spec fn spelling(piece: Piece) -> [u8] {
 proof fn spelling_is_utf8(piece: Piece) {
   claim if is_utf8(piece.lead) and is_utf8(piece.checksum) and is_utf8(piece.text) {
     is_utf8(spelling(piece))
+  }
+}
+
+proof fn adds_no_newline(divided: [Piece], message: [u8], checksum: [u8], at: Int) {
+  require is_division(divided, message, checksum), 0 <= at < divided.size, not checksum.has('\n')
+  claim if not message.has('\n') { not spelling(divided[at]).has('\n') }
+
+  if not message.has('\n') {
+    prove not divided[at].lead.has('\n')
+    prove not divided.flat_map(piece => piece.text).has('\n')
+    prove not divided[at].text.has('\n')
   }
 }
 

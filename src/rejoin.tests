@@ -89,10 +89,13 @@ test "forged pieces do no harm" {
 }
 
 test "the proofs' conditions hold of real pieces" {
-  expect round_trip([long, copy "a".bytes, long], 64) == ([long, copy "a".bytes, long], [])
+  is_escaped = each(false, true)
+  messages = [long, copy "a".bytes, copy "\n#012".bytes, long]
+  expect round_trip(messages, 64, is_escaped) == (messages, [])
 
   (own, others) = (received(long), received(long + long))
   arrivals = [own[2], others[0], own[0], copy "plain".bytes, own[1]]
   checksum = pieces.checksum_of(long)
-  expect among_others(arrivals, long, pieces.divide(long, checksum, 64), [2, 4, 0]) == [long]
+  expect among_others(arrivals, long, pieces.divide(long, checksum, 64), [2, 4, 0], is_escaped)
+    == [long]
 }

@@ -3,20 +3,27 @@
 part of rejoin
 
 // Makes each message's frames, reads them and rejoins them. Returns the messages and the problems.
-pub fn round_trip(messages: [List<u8>], limit: pieces.Limit) -> (List<List<u8>>, List<Text>) {
+// With `escapes_newlines`, each message is escaped on its way out and restored on its way back.
+pub fn round_trip(
+  messages: [List<u8>],
+  limit: pieces.Limit,
+  escapes_newlines: Bool,
+) -> (List<List<u8>>, List<Text>) {
   proved require every message in messages { not message.is_empty() }
 
   // Exactly the same messages come back, even if they repeat or their checksums collide.
   claim result.0 == messages and result.1.is_empty()
 
-  var rejoiner = Rejoiner(), output = List<List<u8>>()
+  var rejoiner = Rejoiner(restores_newlines: escapes_newlines), output = List<List<u8>>()
   for at, message in messages {
-    invariant output == messages[..at]
+    invariant output == messages[..at] and rejoiner.restores_newlines == escapes_newlines
 
     // Each message leaves nothing behind, so the next one's pieces can't be mixed with it.
     invariant rejoiner.waiting.is_empty() and rejoiner.problems.is_empty()
 
-    output.append(carry(edit rejoiner, message, limit))
+    proof newlines.is_undone(message)
+    sent = if escapes_newlines { newlines.escape(message) } else { copy message }
+    output.append(carry(edit rejoiner, sent, limit))
   }
 
   problems = rejoiner.finish(left => output.push(left))
@@ -30,6 +37,7 @@ pub fn among_others(
   message: [u8],
   divided: [Piece],
   places: [Size],
+  restores_newlines: Bool,
 ) -> List<List<u8>> {
   proved require not message.is_empty() and places.size == divided.size
   proved require pieces.is_division(divided, message, pieces.checksum_of(message))
@@ -43,10 +51,11 @@ pub fn among_others(
   }
 
   // Just that message comes out, whatever the order of its pieces and whatever is between them.
-  claim result.size == 1 and result[0] == message
+  claim result.size == 1 and result[0] == written(message, restores_newlines)
 
   identity = identity_of(divided[0])
-  var rejoiner = Rejoiner(), output = List<List<u8>>(), has_come = List.filled(places.size, false)
+  var rejoiner = Rejoiner(restores_newlines), output = List<List<u8>>()
+  var has_come = List.filled(places.size, false)
   prove every i, at in places { pieces.read(arrivals[at]) == divided[i] } by {
     pieces.reads_back(arrivals[at], divided[i])
   }
@@ -56,8 +65,10 @@ pub fn among_others(
     invariant if has_come.has(false) {
       output.is_empty() and holds_just(rejoiner, identity, divided, has_come)
     } else {
-      output.size == 1 and output[0] == message
+      output.size == 1 and output[0] == written(message, restores_newlines)
     }
+
+    invariant rejoiner.restores_newlines == restores_newlines
 
     if places.find(at) is some(i) {
       output.append(receive(edit rejoiner, arrival, message, identity, divided, edit has_come, i))
@@ -71,7 +82,9 @@ pub fn among_others(
 
 // Gives a rejoiner any arrival at all, even a damaged or forged one. Returns what comes out.
 pub fn after_any(edit rejoiner: Rejoiner, arrival: [u8]) -> List<List<u8>> {
-  claim if pieces.read(arrival) is none { result.size == 1 and result[0] == arrival }
+  claim if pieces.read(arrival) is none {
+    result.size == 1 and result[0] == written(arrival, rejoiner.restores_newlines)
+  }
 
   // A piece waits, which `finish` reports, or it ends a message whose checksum is right, or there's
   // a new problem.
@@ -79,7 +92,10 @@ pub fn after_any(edit rejoiner: Rejoiner, arrival: [u8]) -> List<List<u8>> {
     was = (old rejoiner).held(identity_of(piece), piece.number)
     now = rejoiner.held(identity_of(piece), piece.number)
     (result.is_empty() and now.size == was.size + 1 and now[was.size].message == arrival)
-      or (result.size == 1 and pieces.checksum_of(result[0]) == piece.checksum)
+      or (result.size == 1 and any whole: List<u8> {
+        pieces.checksum_of(whole) == piece.checksum
+          and result[0] == written(whole, rejoiner.restores_newlines)
+      })
       or rejoiner.problems.size > old rejoiner.problems.size
   }
 
@@ -90,7 +106,7 @@ pub fn after_any(edit rejoiner: Rejoiner, arrival: [u8]) -> List<List<u8>> {
 
 fn carry(edit rejoiner: Rejoiner, message: [u8], limit: pieces.Limit) -> List<List<u8>> {
   proved require not message.is_empty() and rejoiner.waiting.is_empty()
-  claim result.size == 1 and result[0] == message
+  claim result.size == 1 and result[0] == written(message, rejoiner.restores_newlines)
   claim rejoiner.waiting.is_empty() and rejoiner.problems == old rejoiner.problems
 
   frames = pieces.frames(message, limit)
@@ -107,7 +123,9 @@ fn carry(edit rejoiner: Rejoiner, message: [u8], limit: pieces.Limit) -> List<Li
     invariant if at < frames.size {
       output.is_empty() and holds_just(rejoiner, identity, divided, has_come)
     } else {
-      output.size == 1 and output[0] == message and not rejoiner.waiting.has(identity)
+      output.size == 1
+        and output[0] == written(message, rejoiner.restores_newlines)
+        and not rejoiner.waiting.has(identity)
     }
 
     arrival = contents(frame, proof_only(pieces.spelling(divided[at])))
@@ -146,7 +164,9 @@ fn receive(
   claim if has_come.has(false) {
     result.is_empty() and holds_just(rejoiner, identity, divided, has_come)
   } else {
-    result.size == 1 and result[0] == message and not rejoiner.waiting.has(identity)
+    result.size == 1
+      and result[0] == written(message, rejoiner.restores_newlines)
+      and not rejoiner.waiting.has(identity)
   }
 
   claim leaves_others(old rejoiner, rejoiner, identity)
@@ -198,7 +218,7 @@ fn receive_last(
     if n == piece.number { copies.is_empty() } else { is_just(copies, divided[n - 1].text) }
   }
 
-  claim result.size == 1 and result[0] == message
+  claim result.size == 1 and result[0] == written(message, rejoiner.restores_newlines)
   claim not rejoiner.waiting.has(identity) and leaves_others(old rejoiner, rejoiner, identity)
 
   prove every complete: List<Held> {
@@ -228,6 +248,11 @@ fn output_for(edit rejoiner: Rejoiner, arrival: [u8]) -> List<List<u8>> {
   var output = List<List<u8>>()
   rejoiner.add(arrival, message => output.push(message))
   output
+}
+
+// What comes out for a whole message.
+spec fn written(message: [u8], restores_newlines: Bool) -> [u8] {
+  if restores_newlines { newlines.restored(message) } else { message }
 }
 
 spec fn Identity.is_of(self, piece: Piece) -> Bool {

@@ -57,12 +57,7 @@ fn starts_with_code(text: [u8]) -> Bool {
   claim result == is_code(text)
 
   var rest = text
-  while rest.strip_prefix(hash_code) is some(after) {
-    invariant is_code(rest) == is_code(text)
-
-    rest = after
-  }
-
+  while rest.strip_prefix(hash_code) is some(after) { rest = after }
   rest.starts_with(newline_code)
 }
 
@@ -119,13 +114,7 @@ proof fn keeps_code(text: [u8]) {
   decreases text.size
   claim is_code(escaped(text)) == is_code(text)
 
-  prove escaped(text).starts_with("012") == text.starts_with("012") by { unfold escaped(text) 4 }
-  prove escaped(text).starts_with("043") == text.starts_with("043") by { unfold escaped(text) 4 }
-
-  if text.starts_with("043") {
-    escapes_plainly(text, 3)
-    keeps_code(text[3..])
-  }
+  if text.starts_with("043") { keeps_code(text[3..]) }
 }
 
 proof fn escapes_plainly(text: [u8], size: Int) {

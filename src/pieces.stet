@@ -69,9 +69,6 @@ pub fn frames(message: [u8], limit: Limit) -> List<List<u8>> {
   var framed = List<List<u8>>()
   for at, piece in divided {
     invariant are_frames_of(framed, divided[..at])
-    invariant if not message.has('\n') {
-      every frame in framed { not frame.has('\n') }
-    }
 
     bytes = piece.bytes()
     proof has_fewer_digits(bytes.size, limit)
@@ -178,12 +175,6 @@ proof fn spelling_is_utf8(piece: Piece) {
 proof fn adds_no_newline(divided: [Piece], message: [u8], checksum: [u8], at: Int) {
   require is_division(divided, message, checksum), 0 <= at < divided.size, not checksum.has('\n')
   claim if not message.has('\n') { not spelling(divided[at]).has('\n') }
-
-  if not message.has('\n') {
-    prove not divided[at].lead.has('\n')
-    prove not divided.flat_map(piece => piece.text).has('\n')
-    prove not divided[at].text.has('\n')
-  }
 }
 
 // Whether these are all of a message's pieces, in order.

@@ -16,7 +16,8 @@ pub fn round_trip(
 
   var rejoiner = Rejoiner(restores_newlines: escapes_newlines), output = List<List<u8>>()
   for at, message in messages {
-    invariant output == messages[..at] and rejoiner.restores_newlines == escapes_newlines
+    // Each message is back before the next one is sent.
+    invariant output == messages[..at]
 
     // Each message leaves nothing behind, so the next one's pieces can't be mixed with it.
     invariant rejoiner.waiting.is_empty() and rejoiner.problems.is_empty()
@@ -67,8 +68,6 @@ pub fn among_others(
     } else {
       output.size == 1 and output[0] == written(message, restores_newlines)
     }
-
-    invariant rejoiner.restores_newlines == restores_newlines
 
     if places.find(at) is some(i) {
       output.append(receive(edit rejoiner, arrival, message, identity, divided, edit has_come, i))

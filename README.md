@@ -188,72 +188,76 @@ The count, the limit and the checksum go by the escaped message, and a `#012` ma
 and restoring takes one `043` away again. Any other `#`, as in `#011` or `#043`, is left alone.
 
 ## What's proved
-Each proof covers the calls that return, so none rules out a panic or running out of memory.
+The proofs are about messages in memory, and none rules out a panic or running out of memory.
+These are only tested, and the rules below rely on them:
+- Reading a header: where it ends, and its time, host, app and other fields. A line whose app isn't
+  recognized counts as having none.
+- Reading files and pipes, byte-order marks, keeping streams apart, passing each stage's results to the
+  next, and writing the output.
+- The command line, its advice, and what `inspect` shows.
 
 **Dividing**
-- No frame made from a message exceeds the limit, count included.
-- The frames are exactly the message, if it fits and doesn't look like a piece. Otherwise they're
-  exactly its pieces, numbered in order, which add up to it.
+- No frame exceeds the limit, count included.
+- A message that fits, and doesn't look like a piece, is sent whole. Any other is sent as pieces,
+  numbered in order, which add up to exactly that message.
 - No UTF-8 character is cut, between two pieces or after the repeated header. If a message is valid
   UTF-8, so is each of its frames.
 
 **Rejoining**
-- Framing any non-empty messages, reading those frames and rejoining them gives back exactly those
-  messages, in order, with no problem found. That holds even if they repeat or share a checksum.
+- Dividing any non-empty messages and then rejoining them gives back exactly those messages, in order,
+  with no problem reported. That holds even if they repeat or share a checksum.
 - A message also comes back exactly if its pieces each arrive once, in any order and among anything
   else, unless something else has the same repeated header, total and checksum. Shuffling the pieces of
   a message that was sent twice is only tested.
-- Whatever arrives, what isn't a piece is passed on unchanged. A piece waits, or completes a message,
-  or a problem is recorded, and so is one for each message that's still waiting at the end. That
-  those pieces are passed on, and the problems printed with exit code 1, is only tested.
+- A message that isn't a piece is passed on unchanged.
+- A piece that's still waiting at the end, or whose message fails its checksum, is recorded as a problem.
+  Passing those pieces on, printing the problems and exiting with 1 are only tested.
 
 **Escaping newlines**
-- With `--escape-newlines`, no frame made from a message holds an LF or exceeds the limit, and if the
-  message is valid UTF-8, so is each frame.
-- Escaping changes just the LFs, and each `#` that comes before `012` with only `043`s between.
-- Escaping and framing any non-empty messages, and then rejoining and restoring them, gives back exactly
-  those messages, even if they already held `#012`.
-- With `--restore-newlines`, the rest of what's proved of rejoining still holds, except that each whole
-  message comes out restored. That the pieces which are passed on aren't restored is only tested.
+- With `--escape-newlines`, no frame holds an LF or exceeds the limit, and if a message is valid UTF-8,
+  so is each of its frames.
+- Escaping changes only the LFs, and the `#` of a `#012`, `#043012`, `#043043012` and so on.
+- Escaping, dividing, rejoining and restoring any non-empty messages gives back exactly those messages,
+  even if they already held `#012`.
+- With `--restore-newlines`, the rules for rejoining still hold, except that each whole message comes
+  out restored. That the pieces which are passed on aren't restored is only tested.
 
 **Attaching lines, whatever your rules say**
-- The text of every line comes out in a message, in a place of its own, after that message's earlier
-  lines, and it's added only once. A line's text is what follows its header. Which bytes are the header
-  is only tested.
-- A line with a header only joins a message that began with the same header, apart from its timestamp
-  and the elements that your rules ignore, so never another host's or app's. Finding the elements and
-  their IDs, the pause, what looks like a continuation, and which message gets a line with no header are
-  only tested.
-- Of the `starts` and `continues` rules that are found to apply to a line and match it, the first
-  decides. If that's `starts`, the line begins a message, and changes no other. Reading the rules, which
-  of them apply and match, what `continues` does, and `inspect`'s counts are only tested.
-- With no rules, no element is ignored, and a line with a header joins its sender's latest message just
-  if it's found to look like a continuation and to be within two seconds. Keeping track of which message
-  is the latest is only tested.
-- A line with no priority that's found to name its time, host and app begins a message, and changes no
-  other. Recognizing such a line is only tested.
+- Each line's text, which is what follows its header, comes out once, after its message's earlier lines.
+- A line with a header only joins a message whose header reads the same, apart from its timestamp and
+  the elements that your rules ignore. So lines that are read as different hosts' or apps' stay apart.
+- The first `starts` or `continues` rule that applies to a line and matches it decides. If that's
+  `starts`, the line begins a message, and changes no other.
+- With no rules, no element is ignored. A line with a header then joins its sender's latest message if
+  it looks like a continuation and is within two seconds, and otherwise begins one.
+- A line with no priority that's read as naming its time, host and app begins a message, and changes
+  no other.
+
+Only tested: reading your rules, which of them apply and match, what `continues` and `pause` do, finding
+the ignored elements, what looks like a continuation, comparing times, keeping track of a sender's latest
+message, and which message gets any other line with no header.
 
 **Framing**
-- A complete counted frame is read whole, whatever newlines it holds, and one that has only partly
-  arrived is recognized as that.
-- A stream that's nothing but counted frames is never judged to be newline framed, wherever its
-  opening ends. Line endings between frames, damaged streams, newline streams and when to ask are only
-  tested.
+- A complete counted frame is read whole, whatever newlines it holds. One that has only partly arrived
+  is never taken for a whole one.
+- A stream that's nothing but counted frames is never judged to be lines.
 - A stream is only judged to be counted if a header was found after a count, or two whole frames were.
-  Finding those is only tested.
-- An opening is never judged to be lines if a frame and then a count, both with headers, begin at any of
-  its bytes, unless its first non-empty line has a priority. The search returns the earliest such byte.
-  Recognizing that pair and that line, and reading on from the byte, are only tested.
-- If it asks for a choice, `normalize` and `inspect` write no output. If a counted stream is found to
-  be damaged, `normalize` and `rejoin` don't exit with 0. Nor does `normalize` if it reports skipping
-  to a stream's first whole frame.
+- A stream is never judged to be lines if the search finds that it
+  [starts inside a frame](#a-capture-that-starts-inside-a-frame). The search tries every byte of the first
+  64 KiB, and gives the earliest that fits.
+- If they ask for a choice, `normalize` and `inspect` write no output.
+- If a counted stream is found to be damaged, `normalize` and `rejoin` don't exit with 0. Nor does
+  `normalize` if it skips to a stream's first whole frame.
 
-**Where the proofs stop.** The functions in src/proofs/ drive the same code as the commands do, but on
-lists in memory. Reading files and pipes, passing each stage's results to the next, keeping streams
-apart and writing the output are only tested, as are byte-order marks, the command line, its advice
-and `inspect`'s listing.
+Only tested: counting the frames and headers in a stream's opening, when to ask, line endings between
+frames, newline streams, finding damage, whether a capture's frames begin at a given byte, and reading on
+from there.
 
-**Checked as it runs.** Before a header is repeated in pieces, it's parsed with the start of a marker
-after it, to see that it reads the same. That each whole piece then does is only tested. `rejoin` checks
-each message against its CRC-32, which catches accidents but not forgery. When a file's turn comes, its
-size and the CRC-32 of its first 64 KiB are checked against those that its framing was settled on.
+**Checked as it runs**
+- Before a header is repeated in pieces, it's parsed with the start of a marker after it, to see that it
+  reads the same. That each whole piece then does is only tested.
+- Nothing checks that escaping leaves a header readable. An LF right after one, with no space between,
+  gives `app:#012` or `- -#012`, and then a receiver may misread its time, host or app.
+- `rejoin` checks each message that it rejoins against its CRC-32, which catches accidents but not forgery.
+- When a named file's turn comes, `normalize` and `inspect` check that it's no shorter and that its first
+  64 KiB are unchanged. That doesn't cover standard input, or a file that's overwritten while it's read.

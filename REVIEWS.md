@@ -75,3 +75,66 @@ README.md or NOTES.md names most of these. Each was seen, and could hurt.
   last line.
 - **A signal loses the messages that are held.** Five had been sent down an open pipe, and none came out.
 - **Two named pipes hang if one writer fills them in turn,** and the first has more than the buffers hold.
+
+## 2027-01-07, at 3455e00
+A second look at the same code, where the first didn't look. Two more bugs, each with exit code 0 and nothing
+said, and the second is small. Nothing above is repeated here.
+
+**Tried, and found right.** `-o` to links, named pipes, `/dev/stdout` and files with their own owner and mode;
+input from a terminal, a socket, a non-blocking pipe, a deleted file and `/proc`; closed standard streams; odd file
+names and limits; years from 1 to 2400; and control characters in a marker. 2,500 random patterns, on 200 texts each,
+matched as Python's regular expressions do. 20,000 files, 400,000 structured-data elements, 30 MB of digits or of
+empty lines, a trace of 2 million lines and a million clashing pieces each took under 2 s. Also 2,392 captures, cut at
+each of their first 299 bytes, and 1,499 streams of numbered lines, which gave the first two points for the owner.
+
+### 1. `rejoin` skips a file that's rotated before its turn
+
+    seq -f '<14>web: old %g' 200000 | logframe normalize > s.1
+    printf '12 <14>web: MID' > s
+    logframe rejoin s.1 s | { sleep 1; mv s.1 s.2; mv s s.1; printf '12 <14>web: NEW' > s; cat > out; }
+
+These are a receiver's files, which are rotated while the older is read. The right answer has `MID`, or else is a
+report and exit code 2, by rule 7 and README.md's table ("was replaced before its turn"). `normalize` stops with 2
+here. `rejoin` wrote the old messages and then `NEW`, so all that was in `s` is missing from the middle. README.md's
+last lines name only the other two commands as checking this, but the table makes no exception.
+
+### 2. After a counted message that holds a marker, lines with no header don't join each other
+
+    f() { for m; do printf '%d %s' ${#m} "$m"; done; }
+    f '<11>app: saw [piece 1/2 4c8f1b9c] x' 'java.io.IOException: bad' 'detail one' 'detail two' | logframe inspect
+
+The right answer is two messages. Nothing joins the first, but the stream has had a header, so each `detail` "joins
+the message that got the line before it". Neither is attached to a piece or across one, and README.md's exception is
+for traces with a header on every line. The program gave four messages. With `Jan  6 07:14:29 db pg: up` in place of
+the exception, it gives two.
+
+### For the owner to decide
+Each was seen, and could hurt.
+- **A capture that starts at a number can be lost whole, and no choice gets its frames back.** About 1 cut in 20 did
+  that, with exit code 1, in messages that held many numbers. A BSD day is enough: `6 07:14:29 web app: up` and then 100
+  good frames gave two scraps with `--framing counted`, and none of the 100. `3650560 rows` and then 5,000 frames gave
+  nothing. In another 36 cuts, digits such as those of `GET / 200 4224` were read as part of the next count, so frames
+  were joined into one message, and only the late start was reported.
+- **Numbered lines are often taken for frames without asking, even in a short stream.** 246 of the 1,499 were, with
+  exit code 1. `for i in $(seq 19 218); do echo "$i <14>web: request $((i-19))"; done` gives two garbled frames for
+  its 200 lines. README.md warns only of large numbers and over 64 KiB.
+- **A NUL or a byte-order mark before a priority hides the header,** so the line joins the message before it. Python's
+  `SysLogHandler` ends each record with a NUL over TCP, so its whole stream becomes one message, even if each record
+  also has a newline. The mark comes from `cat` of two files.
+- **Rules don't allow for the one space that many senders begin each text with,** though the built-in checks do. With
+  `… shop 7 - -  2027-01-06 one`, README.md's `starts` rule for Python never matches, and its `continues` rule made
+  one message of three separate records.
+- **A second run joins what the first kept apart.** If `a.log` is `<11>web: boom` and `b.log` is `db password reset`,
+  `normalize a.log b.log | logframe normalize` gives one message. `inspect` attaches lines too, so README.md's
+  `rejoin sent | inspect` may not show the messages that were sent.
+- **A half-written last line is sent as if it were whole,** with exit code 0. A log that's read while its writer is
+  partway through `paid 1000` gives `paid 10`.
+- **An empty frame ends a counted stream.** In `5 <13>a0 5 <13>b`, all after the first message is left out, with exit
+  code 1, though the next count is where it should be.
+- **A counted RFC 5424 message with no text loses its header if it ends in CR LF.** With `… app 7 - [x a="b"]\r\n`,
+  `inspect` finds no time, host or app, and the sender's next indented line stays apart. With `\n` alone, both work.
+- **A line with a time, host and app but no priority has them in its first piece only,** so a search of the
+  receiver's file finds its other pieces without them.
+- **A signal leaves `-o`'s unfinished output behind,** in a hidden `.NAME.….saving~` file. The old file is kept.
+- **`pause 0` joins lines that are under a microsecond apart,** such as `29.0000001Z` and `29.0000009Z`, though
+  NOTES.md says "the very same time". RFC 5424 allows only six places.

@@ -962,3 +962,45 @@ test "each newline option is a flag of just one command, and is in the help" wit
     }
   })
 }
+
+test "each frame stays with its message, though no space follows the tag" with scenarios {
+  web = "<11>Jan  6 07:14:29 web app:"
+  input = "{web}first\n{web}\tat a\n{web} second\n{web}third\n{web}#011at b\n"
+    + "Jan  6 07:14:29 db pg:up\n<11>job:one\n<11>job:\tat c\n"
+  with_tool(() => {
+    expect run_command("normalize", input: input) == printed(
+      "39 {web}first\n\tat a35 {web} second42 {web}third\n#011at b"
+        + "24 Jan  6 07:14:29 db pg:up17 <11>job:one\n\tat c"
+    )
+  })
+}
+
+test "a rule for a whole host keeps its apps apart, though no space follows their tags"
+    with scenarios {
+  web = "<11>Jan  6 07:14:29 web "
+  check_rules(
+    "web * continues \"*\"\n",
+    ["{web}sshd:login", "{web}cron:job", "{web}sshd:logout"],
+    ["{web}sshd:login\nlogout", "{web}cron:job"],
+  )
+}
+
+test "a colon doesn't make a tag of a host, a time of day or JSON" with scenarios {
+  input = "<11>Jan  6 07:14:29 fe80::1 app:up\n<11>Jan  6 07:14:29 web 12:30 lunch\n"
+    + "<11>Jan  6 07:14:29 app:first\n<14>\{\"a\":1}\n"
+  listed = """
+    == -: newline framing
+    user.err  time=Jan  6 07:14:29  host=fe80::1  app=app
+      | up
+    user.err  time=Jan  6 07:14:29  host=web
+      | 12:30 lunch
+    user.err  time=Jan  6 07:14:29
+      | app:first
+    user.info
+      | \{"a":1}
+    """
+
+  with_tool(() => {
+    expect run_command("inspect", input: input) == printed("{listed}\n")
+  })
+}

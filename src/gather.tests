@@ -126,24 +126,37 @@ test "an owner waits for 999 other messages, and not for 1,000" {
 }
 
 type Host = web | db | mail
-type Shape = first_line | indented | bare
-type Sent { host: Host, shape: Shape }
+type App = shop | cron
+type Shape = first_line | indented | bare | no_priority
+type Sent { host: Host, app: App, shape: Shape, has_space: Bool }
 
 test "matches a model that knows who sent each line" (sent: [Sent]) {
   var lines = [from("boot app", "up")].list()
-  var model = [("boot", from("boot app", "up"))].list()
+  var model: List<(Text, Text)> = [("boot app", from("boot app", "up"))]
   var current = 0
   for n, one in sent {
+    sender = "{one.host.name} {one.app.name}"
     text = if one.shape is :indented { "\tline {n}" } else { "line {n}" }
-    line = if one.shape is :bare { text } else { from("{one.host.name} app", text) }
-    lines.push(line)
+    tagged = "Jan  6 07:14:00 {sender}:{if one.has_space { " " } else { "" }}{text}"
+    line = match one.shape {
+      :first_line | :indented => "<11>{tagged}"
+      :bare => text
+      :no_priority => tagged
+    }
+
     owner = match one.shape {
-      :first_line => none
-      :indented => model.find_last_where(((host, _)) => host == one.host.name)
+      :first_line | :no_priority => none
+      :indented => model.find_last_where(((other, _)) => other == sender)
       :bare => some(current)
     }
 
-    if owner is some(at) { model[at].1.add("\n{text}") } else { model.push((one.host.name, line)) }
+    lines.push(line)
+    if owner is some(at) {
+      model[at].1.add("\n{text}")
+    } else {
+      model.push((if one.shape is :no_priority { "" } else { sender }, line))
+    }
+
     current = owner else (model.size - 1)
   }
 
@@ -277,7 +290,8 @@ test "a day's padding makes no difference, even in a timestamp that names no rea
 
 test "a line that names its time, host and app begins a message, whatever comes before it" {
   stamp = each("Jan  6 07:14:00", "Jan 6 07:14:00.25", "2027-01-06T07:14:00+01:00")
-  line = "{stamp} {each("web", "fe80::1")} {each("app: up", "app[7]:up", "app:", "app: \tat a")}"
+  tagged = each("app: up", "app:up", "app[7]:up", "app:", "app: \tat a")
+  line = "{stamp} {each("web", "fe80::1")} {tagged}"
   prefix = each(from("web app", ""), "Jan  6 07:14:00 web app: ", "")
   before = each(["{prefix}boom"].list(), ["{prefix}{heading}", "  File a"].list())
   expect gathered_texts(before + [line]) == [before.join("\n"), line]
@@ -291,7 +305,8 @@ test "a line that lacks its time, its host or its app is still a continuation" {
     "Jan  6 07:14:29 pg: state: up",
     "Jan  6 07:14:29 - pg: up",
     "Jan  6 07:14:29 db is up",
-    "Jan  6 07:14:29 db pg:up",
+    "Jan  6 07:14:29 pg:up",
+    "Jan  6 07:14:29 db 12:30",
     " Jan  6 07:14:29 db pg: up",
   )
 

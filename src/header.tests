@@ -92,3 +92,30 @@ test "what's nearly a BSD timestamp is text" {
 
   expect fields("<11>{nearly} web app: boom") == "11|||||||{nearly} web app: boom"
 }
+
+test "a tag is read as it was written, whatever follows its colon" {
+  (start, named) = each(
+    ("", "|"),
+    ("Jan  6 07:14:29 web ", "Jan  6 07:14:29|web"),
+    ("Jan 6 07:14:29.5 fe80::1 ", "Jan 6 07:14:29.5|fe80::1"),
+    ("2027-01-06T07:14:29Z - ", "2027-01-06T07:14:29Z|"),
+  )
+
+  app = each("a", "Z", "fe80", "postfix/smtpd", "java.lang.Error")
+  (brackets, process) = each(("", ""), ("[]", ""), ("[7]", "7"))
+  for byte in 0..128 {
+    text = "{Char(u8(byte))}x: y"
+    expect fields("<11>{start}{app}{brackets}:{text}")
+      == "11|{named}|{app}|{process}|||{text.trim_prefix(" ")}"
+  }
+}
+
+test "a colon inside a word ends no tag after a timestamp, or if no letter begins the name" {
+  word = each("app:first", "fe80::1", "12:30", "_a:b", "@:a", "`:a", "\{\"a\":1}")
+  expect fields("<11>Jan  6 07:14:29 {word} up") == "11|Jan  6 07:14:29|{word}|||||up"
+  expect fields("<11>Jan  6 07:14:29 {word}") == "11|Jan  6 07:14:29||||||{word}"
+  if word[0] is 'a'..='z' { return }
+
+  expect fields("<11>Jan  6 07:14:29 web {word}") == "11|Jan  6 07:14:29|web|||||{word}"
+  expect fields("<11>{word}") == "11|||||||{word}"
+}

@@ -21,13 +21,15 @@
 9. A stream that's recognized as starting inside a frame is never split at its newlines unless I choose
    that, and I'm told of any text that's left out.
 10. A byte-order mark at a stream's start changes none of its messages.
-11. A line that names its own time, host and app is never attached to another sender's message.
+11. A line that names its own time, host and app is never attached to another sender's message, with or
+    without a space after its tag.
 12. Whatever my rules say, each line's text comes out once, after its message's earlier lines, and a
     line with a header never joins another stream's, host's or app's message.
 13. A line that a `starts` rule decides always begins a message.
-14. With no rules, every answer is as it was before there were rules.
+14. With no rules, every answer is as it was before there were rules, apart from the bugs fixed since.
 15. With `--escape-newlines`, no frame that's written holds an LF.
-16. Without `--escape-newlines` and `--restore-newlines`, every answer is as it was before them.
+16. Without `--escape-newlines` and `--restore-newlines`, every answer is as it was before them, apart
+    from the bugs fixed since.
 
 ## Other rules
 - Streams are written one after another, as they were named, and each one's messages in the order

@@ -81,6 +81,11 @@ lines, `counted` reads it from its start.
 A header is a priority such as `<13>`, with any RFC 5424 or BSD fields after it. A BSD timestamp's day
 needn't be padded, and its seconds may have up to six decimal places, as in `Jan 6 07:14:29.123`.
 
+After a host, or right after the priority, a name that begins with an ASCII letter and has a colon after
+it is a tag, whatever follows, as in `web app:first`. **The word right after a timestamp isn't read that
+way,** since it may be a host such as `fe80::1`, so `07:14:29 app:first` names no app. There, and for a
+name that begins with anything else, a tag needs a process number, or no visible ASCII after its colon.
+
 Within one stream, unless [your rules](#your-own-rules) say otherwise:
 - A line with no header joins the message that got the line before it.
 - But one that begins with a timestamp, a host and a tag, as in `Jan  6 07:14:29 db pg[7]: up`, always

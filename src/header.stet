@@ -207,12 +207,13 @@ fn parse_bsd(priority: Priority, after_priority: [u8]) -> Header {
   var header = Header { priority, text: after_priority }
   if read_bsd_timestamp(header.text) is some((timestamp, after_timestamp)) {
     header = Header { ..header, timestamp, text: after_timestamp }
-    if read_tag(after_timestamp) is none and read_field(after_timestamp) is some((host, text)) {
+    if read_tag(after_timestamp, may_be_host: true) is none {
+      (host, text) = read_field(after_timestamp) else return header
       header = Header { ..header, host, text }
     }
   }
 
-  (app, process, text) = read_tag(header.text) else return header
+  (app, process, text) = read_tag(header.text, may_be_host: false) else return header
   Header { ..header, app, process, text }
 }
 
@@ -271,8 +272,8 @@ fn BsdTime.moment_in(self, year: Int) -> Moment? {
   time.parse(concat(["{year}-{@month.zero_pad(2)}-{@day.zero_pad(2)}T", @time_of_day, "Z"]))
 }
 
-// Reads `app: ` or `app[process]: `, and returns those two and the text after them.
-fn read_tag(bytes: [u8]) -> ([u8], [u8], [u8])? {
+// Reads `app:` or `app[process]:` and any one space, and returns those two and the text after them.
+fn read_tag(bytes: [u8], may_be_host: Bool) -> ([u8], [u8], [u8])? {
   claim if result is some((_, _, rest)) { is_clean_end(rest, bytes) }
 
   app = bytes[..bytes.skip(0, tag_bytes)]
@@ -286,7 +287,8 @@ fn read_tag(bytes: [u8]) -> ([u8], [u8], [u8])? {
 
   after_colon = try rest.strip_prefix(":")
 
-  // A colon in the middle of a word may belong to a host, such as fe80::1.
-  if process.is_empty() and after_colon.first() is some(next) and visible.has(next) { return none }
+  // A colon inside a word may belong to a host, such as fe80::1, or to text, such as 12:30.
+  is_inside_word = process.is_empty() and after_colon.first() is some(next) and visible.has(next)
+  if is_inside_word and (may_be_host or not app[0].is_letter()) { return none }
   (app, process, after_colon.strip_prefix(" ") else after_colon)
 }

@@ -1004,3 +1004,21 @@ test "a colon doesn't make a tag of a host, a time of day or JSON" with scenario
     expect run_command("inspect", input: input) == printed("{listed}\n")
   })
 }
+
+test "a NUL after each record ends it" with scenarios {
+  input = "<12>shop: one\0<11>shop: boom\nKeyError: 'card'\0<14>db: a\0b\0<999>c\0"
+  with_tool(() => {
+    expect run_command("normalize", input: input)
+      == printed("13 <12>shop: one31 <11>shop: boom\nKeyError: 'card'18 <14>db: a\0b\0<999>c")
+  })
+}
+
+test "NULs and marks hide no line's header, but stay inside a counted message" with scenarios {
+  frame = "42 <14>web: one\0<14>db: two\n{mark}<14>pg: three\0"
+  with_tool(() => {
+    write_file("a.log", "\0\0<14>web: one\n\0<14>db: two\r\n{mark}<14>pg: three\n{mark}detail\n\0")
+    write_file("b.log", frame)
+    expect run_command("normalize a.log b.log")
+      == printed("12 <14>web: one11 <14>db: two23 <14>pg: three\n{mark}detail{frame}")
+  })
+}

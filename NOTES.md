@@ -7,6 +7,9 @@
 - **May an escaped LF change how a header is read?** It can where no space comes between them, as in
   `app:#012` or RFC 5424's `- -#012`, so a receiver may misread that header's fields. It's written that
   way all the same, since an added space would change the text. Rule 8 then goes by the escaped message.
+- **Should a NUL, then a byte-order mark, then a priority begin a line?** `cat` gives that if one file ends
+  its records with NULs and the next has a mark. The NUL isn't right before a priority, and the mark isn't
+  at a line's start, so both stay, and that record is read as more of the line before it.
 
 ## Rules that must always hold
 1. Nothing that my receiver is sent exceeds its limit.
@@ -44,7 +47,8 @@
 - With `counted` chosen, a pipe that begins with neither a header nor a count and a header isn't read
   until it ends or 64 KiB have arrived, since it may start inside a frame.
 - In a newline stream, CR LF ends a line as LF does, and the last line needs neither. Lines are joined
-  with LF.
+  with LF. A CR is also dropped before NULs that end a line.
+- While a stream's framing is judged, only an LF ends a line, and no mark but its first is skipped.
 - A newline that's inside a count is kept, even at the message's end. Line endings between frames are
   skipped.
 - Before a stream's first header, each line is a message of its own, with no header added, unless it's

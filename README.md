@@ -60,6 +60,10 @@ Over 64 KiB of those is taken for a counted stream without asking, and reported 
 All three commands skip one byte-order mark at the very start of each stream, without a warning. It's
 counted in the offsets that they report, but not in the 64 KiB.
 
+In a newline stream, NULs right before a priority, or at the stream's very end, end the line as an LF
+does, but never make an empty line. One mark at a line's start, right before a priority, is skipped.
+There's no warning for either. Other NULs and marks stay, as does everything inside a counted message.
+
 ### A capture that starts inside a frame
 If a stream would otherwise be lines, and its first non-empty line has no priority, its first 64 KiB are
 searched for the earliest byte that begins a whole frame with a header, followed by another count and

@@ -10,6 +10,7 @@ const month_size = 3
 const max_fraction_digits = 6
 
 pub type Priority = Int where 0 <= it <= 191
+pub const widest_priority = "<191>".size
 
 // A field that the sender left out is empty.
 pub data Header {

@@ -3,10 +3,13 @@ import io
 import ./counted
 import ./framing { Evidence, Framing, opening_size }
 import ./gather { Gatherer }
+import ./header
 import ./pieces
 import ./rules { Rules, Tally }
 
 const byte_order_mark = "\u{feff}"
+const nul = ascii_set("\0")
+const lf_or_nul = ascii_set("\n\0")
 
 // Why part of a counted stream can't be read. Each case holds its frame's offset in bytes.
 pub type Damage = late_start(Int) | cut_short(Int) | no_count(Int)
@@ -88,7 +91,43 @@ pub fn each_message<E>(
 }
 
 fn each_line<E>(edit reader: io.Reader, handle: fn([u8]) fails E) {
-  while reader.read_until('\n') is some(line) { handle(line.strip_suffix("\r") else line) }
+  while reader.fill(1) > 0 {
+    (end, next) = find_line_ending(edit reader)
+    line = line_text(reader.buffered()[..end])
+
+    // NULs never make an empty line.
+    if not (line.is_empty() and reader.buffered()[end..next].starts_with("\0")) { handle(line) }
+    reader.skip(next)
+  }
+}
+
+// Waits for a whole line, and returns where its ending starts and stops. That's an LF, or the NULs
+// before a priority or at the stream's end. The last line may have none.
+fn find_line_ending(edit reader: io.Reader) -> (Size, Size) {
+  var at = 0
+  while reader.fill(at + 1) > at {
+    rest = reader.buffered()[at..]
+    end = at + (rest.find_in(lf_or_nul) else rest.size)
+    if reader.buffered().get(end) == '\n' { return (end, end + 1) }
+
+    at = end
+    while reader.buffered().get(at) == 0 {
+      at = reader.buffered().skip(at, nul)
+      _ = reader.fill(at + header.widest_priority)
+    }
+
+    after = reader.buffered()[at..]
+    if at > end and (after.is_empty() or header.is_present(after)) { return (end, at) }
+  }
+
+  (at, at)
+}
+
+// Leaves out the CR of a line's ending, and a mark that would hide its header.
+fn line_text(line: [u8]) -> [u8] {
+  text = line.strip_suffix("\r") else line
+  if text.strip_prefix(byte_order_mark) is some(rest) and header.is_present(rest) { return rest }
+  text
 }
 
 // Passes each counted message to `handle` as it is, until the stream ends or is damaged.

@@ -87,6 +87,10 @@ for limit in [64, 1024]:
     assert b"\n" not in escaped and receive(escaped, limit) == one_line
     assert run("rejoin", "--restore-newlines", stdin=escaped) == counted(traces + awkward)
 
+# The same lines end with NULs and no LF, after the long run of them that a truncated log can have.
+with_nuls = b"\0" * 20_000_000 + lines.replace(b"\n", b"\0")
+assert receive(run("normalize", stdin=with_nuls), 1024) == traces
+
 # A long capture begins with a byte-order mark and then the end of a frame, which is all digits.
 capture = b"\xef\xbb\xbf" + b"9" * 60_000 + counted(traces)
 with open("capture", "wb") as file:

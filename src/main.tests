@@ -311,10 +311,15 @@ test "rejoin doesn't replace an input either" with scenarios {
   })
 }
 
-// Runs a command on the file `log`, which is rewritten while the command waits for a second stream.
-fn run_during_change(command: Str, before: [u8], after: [u8]) -> CommandResult {
+// Runs a command on the file `log`, which is rewritten while the command waits for another stream.
+fn run_during_change(
+  command: Str,
+  before: [u8],
+  after: [u8],
+  files: Str = "log -",
+) -> CommandResult {
   write_file("log", before)
-  process = start_command("{command} log -")
+  process = start_command("{command} {files}")
   expect process.wait_for_exit(1s) is none
   write_file("log", after)
   process.close_input()
@@ -325,6 +330,13 @@ fn run_during_change(command: Str, before: [u8], after: [u8]) -> CommandResult {
 test "a log that's rotated before its turn isn't read in the old one's framing" with scenarios {
   with_tool(() => {
     expect run_during_change("normalize", "<13>old\n", "11 <13>c\n<13>d5 <13>e")
+      == refused("log: it has changed since it was read")
+  })
+}
+
+test "rejoin doesn't skip a file that's rotated before its turn" with scenarios {
+  with_tool(() => {
+    expect run_during_change("rejoin", "12 <14>web: MID", "12 <14>web: NEW", files: "- log")
       == refused("log: it has changed since it was read")
   })
 }

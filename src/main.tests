@@ -365,6 +365,23 @@ test "a file is read as it was when it was judged, or else that's reported" with
   })
 }
 
+test "a file that's named after a slow pipe may grow meanwhile, but not be replaced"
+    with scenarios {
+  (command, one) = (each("normalize", "inspect", "rejoin"), "5 <13>a")
+  (before, after) = (each("", one, one + one), each("", one, one + one, "5 <13>b5 <13>c"))
+  with_tool(() => {
+    found = run_during_change(command, before, after, files: "- log")
+    if after.starts_with(before) {
+      // The other commands don't settle the file's framing until they've settled the pipe's.
+      seen = if command == "rejoin" { before } else { after }
+      expect found == run_during_change(command, seen, seen, files: "- log")
+      expect found.exit_code == 0
+    } else {
+      expect found == refused("log: it has changed since it was read")
+    }
+  })
+}
+
 test "a message is passed on when its last byte arrives, though the pipe stays open"
     with scenarios {
   with_tool(() => {

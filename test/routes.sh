@@ -67,3 +67,8 @@ printf '5 <13>a' > whole
 exits 0 normalize whole whole - /dev/null /dev/null < whole
 printf '5 <13>a5 <13>a5 <13>a' | cmp - out
 "$PROGRAM" normalize -o /dev/stdout < /dev/null > /dev/null
+
+# An output that's also an input isn't read back.
+seq -f '<14>web: old %06g' 20000 | "$PROGRAM" normalize > long
+exits 0 rejoin long out
+cmp out long

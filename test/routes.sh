@@ -72,3 +72,26 @@ printf '5 <13>a5 <13>a5 <13>a' | cmp - out
 seq -f '<14>web: old %06g' 20000 | "$PROGRAM" normalize > long
 exits 0 rejoin long out
 cmp out long
+
+# That holds for each command, by whatever route, and whether the shell empties the file or adds to it.
+: > log
+ln -s log soft-log
+ln log hard-log
+for command in normalize rejoin inspect; do
+  for input in - /dev/stdin log ./log soft-log hard-log; do
+    cp long log
+    exits 0 $command long "$input" < log
+    timeout 20 "$PROGRAM" $command long "$input" < log >> log
+    cat long out | cmp - log
+
+    : > log
+    exits 0 $command long "$input" < log
+    timeout 20 "$PROGRAM" $command long "$input" < log > log
+    cmp out log
+  done
+
+  # There's no telling where these inputs end, so they're refused.
+  exits 2 $command long - <> out
+  echo line > out
+  (read -r _; exits 2 $command long -) < out
+done

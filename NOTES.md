@@ -33,12 +33,16 @@
 15. With `--escape-newlines`, no frame that's written holds an LF.
 16. Without `--escape-newlines` and `--restore-newlines`, every answer is as it was before them, apart
     from the bugs fixed since.
+17. If a file is rotated or overwritten under any command, I get its messages once each, or I'm told,
+    within README.md's limit. No command reads its own output.
 
 ## Other rules
 - Streams are written one after another, as they were named, and each one's messages in the order
   that they began.
-- `normalize` and `inspect` read a file as far as it went when its framing was settled. If it's
-  shorter by its turn, or its first 64 KiB have changed, as when a log is rotated, they stop with 2.
+- `normalize` and `inspect` read a file as far as it went when its framing was settled, and `rejoin` as
+  far as it went when the command began. All three open every stream before they write anything.
+- Standard output may be an input, and isn't read back. But that's refused for a pipe, and for a standard
+  input that's partly read already or open for writing too, since there's no telling where those end.
 - A stream also counts as fitting both framings if it begins like a counted one, has newlines, and
   its counts go wrong before any has led to a second header.
 - A lone frame with no header, such as `11 apples sold`, fits both framings, with or without a newline.

@@ -268,5 +268,5 @@ from there.
 - Nothing checks that escaping leaves a header readable. An LF right after one, with no space between,
   gives `app:#012` or `- -#012`, and then a receiver may misread its time, host or app.
 - `rejoin` checks each message that it rejoins against its CRC-32, which catches accidents but not forgery.
-- When a named file's turn comes, `normalize` and `inspect` check that it's no shorter and that its first
+- When a named file's turn comes, each command checks that it's no shorter and that its first
   64 KiB are unchanged. That doesn't cover standard input, or a file that's overwritten while it's read.

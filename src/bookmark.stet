@@ -1,38 +1,26 @@
-// Lets a file be closed once its framing is settled, and read later as it was then. Logs grow and
-// are rotated, and other bytes may have another framing.
+// Remembers enough about a file to tell whether it has only grown since. Logs are rotated and
+// overwritten, and other bytes are other messages, perhaps in another framing.
 import crc
 import io
 import ./framing { opening_size }
-import ./streams
 
-pub type Bookmark { path: Path, size: Size, opening: Opening }
+// The opening that a stream is judged by may follow a byte-order mark.
+pub const checked_size = opening_size + "\u{feff}".size
 
-// Enough about a file's first bytes to tell whether they've changed.
-type Opening { size: Size, checksum: u32 }
+// The checksum is of the file's first `checked_size` bytes, or all of them if it's shorter.
+pub type Bookmark { pub readonly size: Size, checksum: u32 }
 
-fn opening_end(edit reader: io.Reader) -> Size { streams.mark_size(edit reader) + opening_size }
-
-fn Opening.of(edit reader: io.Reader) -> Opening {
-  end = opening_end(edit reader)
-  _ = reader.fill(end)
-  bytes = reader.buffered().first_items(end)
-  Opening { size: bytes.size, checksum: crc.crc32(0, bytes) }
+// Takes a file's size, and its first bytes. Returns none if it's made up as it's read, as those in
+// /proc are, since then it doesn't have the size that it gives.
+pub fn Bookmark.of(size: Size, start: [u8]) -> Bookmark? {
+  checked = start.first_items(checked_size)
+  if checked.size != min(size, checked_size) { return none }
+  Bookmark { size, checksum: crc.crc32(0, checked) }
 }
 
-// Returns none if opening the path again wouldn't give the same bytes, as with a pipe.
-pub fn Bookmark.of(path: Path, edit reader: io.Reader) -> Bookmark? {
-  size = try reader.size()
-  opening = Opening.of(edit reader)
-
-  // A file that's made up as it's read, as those in /proc are, doesn't have the size that it gives.
-  if opening.size != min(size, opening_end(edit reader)) { return none }
-  Bookmark { path, size, opening }
-}
-
-// Fails if the file is shorter now, or begins differently. What has been added to it isn't read.
-pub fn Bookmark.reopen(self) -> io.Reader {
-  var reader = io.open(@path).into_reader(max_bytes: @size)
-  is_long_enough = reader.size() is some(size) and size >= @size
-  if not is_long_enough or Opening.of(edit reader) != @opening { fail io.error(@path, :changed) }
-  reader
+// Whether a file is no shorter than it was, and begins as it did.
+pub fn Bookmark.fits(self, file: io.File) -> Bool {
+  file.stat().size >= @size
+    and file.read_exact(0, min(@size, checked_size)) is some(start)
+    and crc.crc32(0, start) == @checksum
 }

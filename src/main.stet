@@ -3,9 +3,9 @@ import cli
 import io
 import shlex
 import system
-import ./bookmark { Bookmark }
 import ./counted
 import ./framing { Choice, Framing }
+import ./inputs { Input, Queued, Source }
 import ./listing
 import ./newlines
 import ./pieces
@@ -67,19 +67,6 @@ type Misuse { message: Text }
 // A stream fits both framings, and the user has been asked to choose.
 type Undecided {}
 
-// A stream or a rules file that was named on the command line. Standard input has no path. Inputs
-// are compared by `stat`, since one file has many names.
-type Input { name: Text, path: Path?, stat: io.Stat? }
-
-fn Input.new(name: Str, path: Path?) -> Input {
-  stat = if path is some(named) { io.stat(named) } else { io.stat("/dev/stdin") }
-  Input { name, path, stat }
-}
-
-fn Input.is_same_file(self, other: io.Stat) -> Bool {
-  @stat is some(own) and own.is_same_file(other)
-}
-
 fn inputs_of(files: [cli.FileOrDash]) -> List<Input> {
   if files.is_empty() { return [Input("-", none)] }
   if files.count(file => file.path() is none) > 1 {
@@ -103,9 +90,14 @@ fn refuse_shared_pipe(input: Input, others: [Input]) {
 }
 
 fn output_path(out: cli.FileOrDash?, inputs: [Input]) -> Path? {
-  path = try (try out).path()
-  refuse_replacing(path, inputs)
+  path = out?.path()
+  if path is some(named) { refuse_replacing(named, inputs) } else { refuse_reading_back(inputs) }
   path
+}
+
+// Other inputs end where they did before anything was written, so they may be standard output too.
+fn refuse_reading_back(inputs: [Input]) {
+  refuse_replacing("/dev/stdout", inputs.filter(input => not input.has_fixed_end()))
 }
 
 // Replacing an input would destroy whatever couldn't be read from it. A terminal or a socket isn't
@@ -132,9 +124,8 @@ fn read_rules(option: cli.File?, inputs: [Input], out: Path?) -> Rules {
 
 fn warn(message: Str) { Log.line("logframe: {system.unquoted_line(message)}") }
 
-// An input whose framing is settled. Only a pipe is held open until its turn, since it can't be
-// read again, and there may be more files than the system lets one program open.
-type Stream { input: Input, framing: Framing, bookmark: Bookmark?, held: io.Reader? }
+// An input whose framing is settled.
+type Stream { queued: Queued, framing: Framing }
 
 // Passes each message to `handle`, and reports any damage.
 fn Stream.each_message<E>(
@@ -144,14 +135,14 @@ fn Stream.each_message<E>(
   edit exit_code: u8,
   handle: fn([u8]) fails E,
 ) {
-  var reader = @held.take() else (@bookmark else panic("a stream is only read once")).reopen()
-  streams.skip_mark(edit reader)
+  var source = @queued.resume()
+  streams.skip_mark(edit source)
   if @framing is :counted {
-    report_damage(@input.name, streams.skip_partial_frame(edit reader), edit exit_code)
+    report_damage(@queued.input.name, streams.skip_partial_frame(edit source), edit exit_code)
   }
 
-  damage = streams.each_message(edit reader, @framing, rules, edit tally, handle)
-  report_damage(@input.name, damage, edit exit_code)
+  damage = streams.each_message(edit source, @framing, rules, edit tally, handle)
+  report_damage(@queued.input.name, damage, edit exit_code)
 }
 
 // The option takes any text, since a choice for standard input begins with a dash: `-=counted`.
@@ -176,19 +167,17 @@ fn settle_framings(inputs: [Input], values: [cli.AnyText]) -> List<Stream> {
   for at, input in inputs {
     invariant if detect_or_ask returned none { settled.size < at }
 
-    var reader = io.reader_or_stdin(input.path)
+    var source = input.open()
     kind =
-      framing.chosen(choices, input.name) else detect_or_ask(input.name, edit reader) else continue
-    bookmark = if input.path is some(path) { Bookmark.of(path, edit reader) } else { none }
-    held = if bookmark is none { some(reader) } else { none }
-    settled.push(Stream { input, framing: kind, bookmark, held })
+      framing.chosen(choices, input.name) else detect_or_ask(input.name, edit source) else continue
+    settled.push(Stream { queued: Queued(source), framing: kind })
   }
 
   if settled.size < inputs.size { fail Undecided {} }
   settled
 }
 
-fn detect_or_ask(name: Str, edit reader: io.Reader) -> Framing? {
+fn detect_or_ask(name: Str, edit source: Source) -> Framing? {
   // It follows the verdict, and never both asks and answers.
   claim if succeeds {
     last framing.Evidence.verdict returned found and result == found
@@ -196,8 +185,8 @@ fn detect_or_ask(name: Str, edit reader: io.Reader) -> Framing? {
 
   claim if succeeds and warn called { result is none }
 
-  start = streams.mark_size(edit reader)
-  evidence = streams.examine(edit reader, start)
+  start = streams.mark_size(edit source)
+  evidence = streams.examine(edit source, start)
   if evidence.verdict() is some(detected) { return detected }
 
   warn("{name} fits both framings: its opening is {evidence.readings(start)}")
@@ -283,26 +272,35 @@ fn rejoin_pieces(options: Rejoin) -> u8 {
 
   inputs = inputs_of(options.files)
   out = output_path(options.out, inputs)
-  var exit_code = u8(0)
-  io.save_or_print(out, add => exit_code = write_rejoined(inputs, options.restore_newlines, add))
+
+  // Each file's end is fixed before anything is written, since one of them may be the output.
+  var queue = inputs.map(input => Queued(input.open())), exit_code = u8(0)
+  io.save_or_print(
+    out,
+    add => exit_code = write_rejoined(edit queue, options.restore_newlines, add),
+  )
   exit_code
 }
 
 // The inputs share one Rejoiner, since a receiver may start a new file between two pieces.
-fn write_rejoined(inputs: [Input], restores_newlines: Bool, add: fn([u8]) fails io.Error) -> u8 {
+fn write_rejoined(
+  edit queue: List<Queued>,
+  restores_newlines: Bool,
+  add: fn([u8]) fails io.Error,
+) -> u8 {
   claim if succeeds and streams.each_frame returned some(_) { result == exit_damaged }
 
   var rejoiner = Rejoiner(restores_newlines), exit_code = u8(0)
-  for input in inputs {
+  for edit queued in queue {
     invariant if streams.each_frame returned some(_) { exit_code == exit_damaged }
 
-    var reader = io.reader_or_stdin(input.path)
-    streams.skip_mark(edit reader)
-    damage = streams.each_frame(edit reader, message => {
+    var source = queued.resume()
+    streams.skip_mark(edit source)
+    damage = streams.each_frame(edit source, message => {
       rejoiner.add(message, whole => add(counted.frame(whole)))
     })
 
-    report_damage(input.name, damage, edit exit_code)
+    report_damage(queued.input.name, damage, edit exit_code)
   }
 
   for problem in rejoiner.finish(piece => add(counted.frame(piece))) {
@@ -318,12 +316,13 @@ fn inspect(options: Inspect) -> u8 {
   claim never uses Stdout except [io.with_stdout]
 
   inputs = inputs_of(options.files)
+  refuse_reading_back(inputs)
   rules = read_rules(options.rules, inputs, out: none)
   var settled = settle_framings(inputs, options.framing)
   var exit_code = u8(0), tally = Tally(rules)
   io.with_stdout(add => {
     for edit stream in settled {
-      add("== {listing.printable(stream.input.name)}: {stream.framing.name} framing\n")
+      add("== {listing.printable(stream.queued.input.name)}: {stream.framing.name} framing\n")
       stream.each_message(rules, edit tally, edit exit_code, message => add(listing.entry(message)))
     }
 

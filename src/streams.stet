@@ -1,9 +1,9 @@
 // Separates an input into its messages, without holding all of it in memory.
-import io
 import ./counted
 import ./framing { Evidence, Framing, opening_size }
 import ./gather { Gatherer }
 import ./header
+import ./inputs { Source }
 import ./pieces
 import ./rules { Rules, Tally }
 
@@ -24,30 +24,30 @@ pub fn Damage.text(self) -> Text {
 }
 
 // The size of the byte-order mark that an unread stream begins with, or 0 if it has none.
-pub fn mark_size(edit reader: io.Reader) -> Size {
+pub fn mark_size(edit source: Source) -> Size {
   for at, byte in byte_order_mark.bytes {
-    if reader.fill(at + 1) <= at or reader.buffered()[at] != byte { return 0 }
+    if source.fill(at + 1) <= at or source.buffered()[at] != byte { return 0 }
   }
 
   byte_order_mark.size
 }
 
-pub fn skip_mark(edit reader: io.Reader) { reader.skip(mark_size(edit reader)) }
+pub fn skip_mark(edit source: Source) { source.skip(mark_size(edit source)) }
 
 // Waits for a stream's opening, which is `start` bytes ahead, and leaves it all to be read.
-pub fn examine(edit reader: io.Reader, start: Size) -> Evidence {
+pub fn examine(edit source: Source, start: Size) -> Evidence {
   end = start + opening_size
-  is_all = reader.fill(end + 1) <= end
-  framing.examine(reader.buffered().first_items(end)[start..], is_all)
+  is_all = source.fill(end + 1) <= end
+  framing.examine(source.buffered().first_items(end)[start..], is_all)
 }
 
 // If a counted stream starts inside a frame, skips to the first whole one.
-pub fn skip_partial_frame(edit reader: io.Reader) -> Damage? {
+pub fn skip_partial_frame(edit source: Source) -> Damage? {
   // A slow pipe that starts cleanly isn't kept waiting for the rest of its opening.
-  while not framing.starts_cleanly(reader.buffered()) {
-    if reader.buffered().size > opening_size or not read_more(edit reader) {
-      reader.skip(try examine(edit reader, start: 0).late_start)
-      return :late_start(reader.position())
+  while not framing.starts_cleanly(source.buffered()) {
+    if source.buffered().size > opening_size or not read_more(edit source) {
+      source.skip(try examine(edit source, start: 0).late_start)
+      return :late_start(source.position())
     }
   }
 
@@ -55,15 +55,15 @@ pub fn skip_partial_frame(edit reader: io.Reader) -> Damage? {
 }
 
 // Waits for just a byte, since a pipe may go quiet. Returns false at the end of the stream.
-fn read_more(edit reader: io.Reader) -> Bool {
-  available = reader.buffered().size
-  reader.fill(available + 1) > available
+fn read_more(edit source: Source) -> Bool {
+  available = source.buffered().size
+  source.fill(available + 1) > available
 }
 
 // Passes each message to `handle`, with its continuation lines attached, until the stream ends or
 // is damaged.
 pub fn each_message<E>(
-  edit reader: io.Reader,
+  edit source: Source,
   framing: Framing,
   rules: Rules,
   edit tally: Tally,
@@ -71,7 +71,7 @@ pub fn each_message<E>(
 ) -> Damage? {
   var gatherer = Gatherer(rules)
   damage = match framing {
-    :counted => each_frame(edit reader, message => {
+    :counted => each_frame(edit source, message => {
       // A piece from an earlier run couldn't be rejoined if anything were attached to it.
       is_piece = pieces.read(message) is not none
       if is_piece {
@@ -81,7 +81,7 @@ pub fn each_message<E>(
       }
     })
     :newline => {
-      each_line(edit reader, line => gatherer.add(line, edit tally, handle))
+      each_line(edit source, line => gatherer.add(line, edit tally, handle))
       none
     }
   }
@@ -90,33 +90,33 @@ pub fn each_message<E>(
   damage
 }
 
-fn each_line<E>(edit reader: io.Reader, handle: fn([u8]) fails E) {
-  while reader.fill(1) > 0 {
-    (end, next) = find_line_ending(edit reader)
-    line = line_text(reader.buffered()[..end])
+fn each_line<E>(edit source: Source, handle: fn([u8]) fails E) {
+  while source.fill(1) > 0 {
+    (end, next) = find_line_ending(edit source)
+    line = line_text(source.buffered()[..end])
 
     // NULs never make an empty line.
-    if not (line.is_empty() and reader.buffered()[end..next].starts_with("\0")) { handle(line) }
-    reader.skip(next)
+    if not (line.is_empty() and source.buffered()[end..next].starts_with("\0")) { handle(line) }
+    source.skip(next)
   }
 }
 
 // Waits for a whole line, and returns where its ending starts and stops. That's an LF, or the NULs
 // before a priority or at the stream's end. The last line may have none.
-fn find_line_ending(edit reader: io.Reader) -> (Size, Size) {
+fn find_line_ending(edit source: Source) -> (Size, Size) {
   var at = 0
-  while reader.fill(at + 1) > at {
-    rest = reader.buffered()[at..]
+  while source.fill(at + 1) > at {
+    rest = source.buffered()[at..]
     end = at + (rest.find_in(lf_or_nul) else rest.size)
-    if reader.buffered().get(end) == '\n' { return (end, end + 1) }
+    if source.buffered().get(end) == '\n' { return (end, end + 1) }
 
     at = end
-    while reader.buffered().get(at) == 0 {
-      at = reader.buffered().skip(at, nul)
-      _ = reader.fill(at + header.widest_priority)
+    while source.buffered().get(at) == 0 {
+      at = source.buffered().skip(at, nul)
+      _ = source.fill(at + header.widest_priority)
     }
 
-    after = reader.buffered()[at..]
+    after = source.buffered()[at..]
     if at > end and (after.is_empty() or header.is_present(after)) { return (end, at) }
   }
 
@@ -131,26 +131,26 @@ fn line_text(line: [u8]) -> [u8] {
 }
 
 // Passes each counted message to `handle` as it is, until the stream ends or is damaged.
-pub fn each_frame<E>(edit reader: io.Reader, handle: fn([u8]) fails E) -> Damage? {
-  while reader.fill(1) > 0 {
-    gap = counted.gap_size(reader.buffered())
+pub fn each_frame<E>(edit source: Source, handle: fn([u8]) fails E) -> Damage? {
+  while source.fill(1) > 0 {
+    gap = counted.gap_size(source.buffered())
     if gap > 0 {
-      reader.skip(gap)
+      source.skip(gap)
       continue
     }
 
-    available = reader.buffered().size
-    match counted.read_frame(reader.buffered()) {
+    available = source.buffered().size
+    match counted.read_frame(source.buffered()) {
       :whole(message, rest) => {
         handle(message)
         frame_size = available - rest.size
-        reader.skip(frame_size)
+        source.skip(frame_size)
       }
       :cut_short(_) => {
         // The count may be wildly wrong, so this doesn't ask for that many bytes.
-        if not read_more(edit reader) { return :cut_short(reader.position()) }
+        if not read_more(edit source) { return :cut_short(source.position()) }
       }
-      :no_count => return :no_count(reader.position())
+      :no_count => return :no_count(source.position())
     }
   }
 

@@ -1,4 +1,7 @@
-import system { FakeStdin }
+import system { FakeDisk, FakeStdin }
+import ./inputs { Input }
+
+with Fs, Disk, FileInfo, FileControl = FakeDisk.new()
 
 table Fragment   | text: Str {
   priority       | "<191>"
@@ -46,8 +49,8 @@ fn slow_pipe(stream: [u8], step: Size) -> FakeStdin {
 fn lines_read(stream: [u8], step: Size) -> List<Text> {
   var lines = List<Text>()
   with Stdin = slow_pipe(stream, step) {
-    var reader = io.stdin()
-    each_line(edit reader, line => lines.push(line.utf8_lossy()))
+    var source = Input("-", none).open()
+    each_line(edit source, line => lines.push(line.utf8_lossy()))
   }
 
   lines

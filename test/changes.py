@@ -67,3 +67,9 @@ for command, is_counted in [("normalize", False), ("inspect", True), ("rejoin", 
             case = (command, operands, kind, code, errors)
             assert (code, errors) == (2, b"logframe: log: it has changed since it was read\n"), case
             assert unchanged.startswith(output), case
+
+# A log is copied over while its receiver is slow.
+old, harmful = changes(is_counted=False)
+write("log", old)
+code, _, errors = run("normalize", ["log"], harmful["overwritten"])
+assert (code, errors) == (2, b"logframe: log: it has changed since it was read\n"), (code, errors)

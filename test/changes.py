@@ -3,12 +3,16 @@
 import os
 import subprocess
 
-PROGRAM = os.environ["PROGRAM"]
+# This many messages are far more than a pipe and the program's buffers hold.
+COUNT = 50_000
+
+# The file's operand, and how it's opened as standard input and from where.
+ROUTES = [("log", "rb", 0), ("/dev/stdin", "rb", 0), ("-", "rb", 0), ("-", "r+b", 0), ("-", "rb", 1)]
 
 
-def stream(word, numbers, is_counted):
-    messages = [b"<14>web: %s %06d" % (word, n) for n in numbers]
-    return b"".join(b"%d %s" % (len(m), m) if is_counted else m + b"\n" for m in messages)
+def stream(word, count, is_counted):
+    messages = [b"<14>web: %s %06d" % (word, n) for n in range(count)]
+    return b"\n" + b"".join(b"%d %s" % (len(m), m) if is_counted else m + b"\n" for m in messages)
 
 
 def write(name, contents, mode="wb"):
@@ -17,20 +21,39 @@ def write(name, contents, mode="wb"):
 
 
 def rotate(contents):
-    os.rename("log", "log.1")
+    write("next", contents)
+    os.replace("next", "log")
+
+
+def run(command, operands, route, contents, change=lambda: None):
+    """Makes the change while the program waits for the pipe, or else for its output to be read."""
     write("log", contents)
+    _, mode, offset = route
+    with open("log", mode, buffering=0) as log:
+        log.seek(offset)
+        files = dict(stdin=log, stdout=subprocess.PIPE, stderr=subprocess.PIPE, bufsize=0)
+        process = subprocess.Popen([os.environ["PROGRAM"], command, *operands], **files)
+
+    if "pipe" in operands:
+        first = b""
+        with open("pipe", "wb"):
+            change()
+    else:
+        # This goes past inspect's heading, which is printed before the file's turn.
+        first = process.stdout.readline() if command == "inspect" else b""
+        first += process.stdout.read(1)
+        change()
+
+    output, errors = process.communicate(timeout=60)
+    return process.returncode, errors.decode(), first + output
 
 
-# Each of these is far more than a pipe and the program's buffers hold.
-COUNT = 50_000
-write("earlier", stream(b"earlier", range(COUNT), True))
+write("earlier", stream(b"earlier", COUNT, is_counted=True))
 os.mkfifo("pipe")
-
-
-def changes(is_counted):
-    old = stream(b"old", range(COUNT), is_counted)
-    new = stream(b"newer", range(COUNT), is_counted)
-    return old, {
+for command, is_counted in [("normalize", False), ("inspect", True), ("rejoin", True)]:
+    old, new = stream(b"old", COUNT, is_counted), stream(b"newer", COUNT, is_counted)
+    added = stream(b"added", 3, is_counted)[1:]
+    changes = {
         "rotated": lambda: rotate(new),
         "overwritten": lambda: write("log", new),
         "overwritten in place": lambda: write("log", old.replace(b"old", b"new"), "r+b"),
@@ -39,37 +62,28 @@ def changes(is_counted):
         "shortened": lambda: os.truncate("log", len(old) - 1),
     }
 
+    for route in ROUTES:
+        name = route[0]
 
-def run(command, operands, change):
-    """Makes the change while the program waits for the pipe, or else for its output to be read."""
-    pipes = dict(stdout=subprocess.PIPE, stderr=subprocess.PIPE, bufsize=0)
-    with subprocess.Popen([PROGRAM, command, *operands], **pipes) as process:
-        if "pipe" in operands:
-            first = b""
-            with open("pipe", "wb"):
-                change()
-        else:
-            first = process.stdout.read(1)
-            change()
+        # rejoin waits for no pipe before it reads the files ahead of that.
+        waiting = [] if command == "rejoin" else [[name, "pipe"]]
+        for operands in [[name], ["earlier", name], ["pipe", name], *waiting]:
+            unchanged = run(command, operands, route, old)
+            assert unchanged[:2] == (0, "") and unchanged[2].count(b"old") == COUNT
 
-        output, errors = process.communicate(timeout=60)
-        return process.returncode, first + output, errors
+            for kind, change in changes.items():
+                code, errors, output = found = run(command, operands, route, old, change)
+                case = (command, operands, route, kind, code, errors)
 
+                # A file that's open keeps its messages when it loses its name.
+                if kind == "rotated" and (name != "log" or operands == [name]):
+                    assert found == unchanged, case
+                else:
+                    assert (code, errors) == (2, f"logframe: {name}: it has changed since it was read\n"), case
+                    assert unchanged[2].startswith(output), case
 
-for command, is_counted in [("normalize", False), ("inspect", True), ("rejoin", True)]:
-    old, harmful = changes(is_counted)
-    for operands in [["earlier", "log"], ["pipe", "log"]]:
-        write("log", old)
-        _, unchanged, _ = run(command, operands, lambda: None)
-        for kind, change in harmful.items():
-            write("log", old)
-            code, output, errors = run(command, operands, change)
-            case = (command, operands, kind, code, errors)
-            assert (code, errors) == (2, b"logframe: log: it has changed since it was read\n"), case
-            assert unchanged.startswith(output), case
-
-# A log is copied over while its receiver is slow.
-old, harmful = changes(is_counted=False)
-write("log", old)
-code, _, errors = run("normalize", ["log"], harmful["overwritten"])
-assert (code, errors) == (2, b"logframe: log: it has changed since it was read\n"), (code, errors)
+            # What's added is only read from a standard input that has no fixed end.
+            if "pipe" not in operands:
+                expected = unchanged if route[1:] == ("rb", 0) else run(command, operands, route, old + added)
+                found = run(command, operands, route, old, lambda: write("log", added, "ab"))
+                assert found == expected, (command, operands, route, "grown", found[:2])

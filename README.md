@@ -38,8 +38,16 @@ user.info  app=db
 |-|-|
 | 0 | Everything was written. |
 | 1 | A stream was damaged, or a message couldn't be rejoined. The rest was written. |
-| 2 | The command line or a rule was wrong, or a file couldn't be read or written, or was replaced before its turn. |
+| 2 | The command line or a rule was wrong, or a file couldn't be read or written, or [changed too soon](#files-that-change). |
 | 3 | A stream fits both framings. Nothing was written. |
+
+## Files that change
+A file may grow, or be renamed while it's read. If it's rotated or overwritten between the command's start
+and its last byte being read, you get its old messages, or the command names it and stops with 2. That
+goes for all three commands, and for a file that's given as standard input.
+
+**Only a file that has become shorter, or whose first 64 KiB have changed, is noticed.** A change further
+in that leaves it as long is read without a warning.
 
 ## Framing
 Each stream is judged by its first 64 KiB. If those fit both framings, it asks:
@@ -268,5 +276,5 @@ from there.
 - Nothing checks that escaping leaves a header readable. An LF right after one, with no space between,
   gives `app:#012` or `- -#012`, and then a receiver may misread its time, host or app.
 - `rejoin` checks each message that it rejoins against its CRC-32, which catches accidents but not forgery.
-- When a named file's turn comes, each command checks that it's no shorter and that its first
-  64 KiB are unchanged. That doesn't cover standard input, or a file that's overwritten while it's read.
+- When a file is opened, and after each read, it's checked to be no shorter, and to have the same CRC-32
+  of its first 64 KiB.

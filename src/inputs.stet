@@ -1,5 +1,5 @@
 // The files and pipes that a command reads. Nothing else opens them, so every command notices a
-// file that was replaced.
+// file that's replaced or overwritten.
 import io
 import ./bookmark { Bookmark, checked_size }
 
@@ -12,13 +12,16 @@ pub type Input {
   bookmark: Bookmark?,
 }
 
+fn stdin_path() -> Path { "/dev/stdin" }
+
 pub fn Input.new(name: Str, path: Path?) -> Input {
-  stat = if path is some(named) { io.stat(named) } else { io.stat("/dev/stdin") }
+  place = path else stdin_path()
+  stat = io.stat(place)
   input = Input { name, path, stat, bookmark: none }
   if not (stat is some(found) and found.kind is :file and found.size > 0) { return input }
 
   // If the file can't be opened, that's reported once it's needed.
-  file = io.open(path else return input) catch io.Error { reason: :denied, .. } { return input }
+  file = io.open(place) catch io.Error { reason: :denied, .. } { return input }
   Source.of(input, file).input
 }
 
@@ -35,8 +38,14 @@ pub fn Input.has_fixed_end(self) -> Bool {
 
 // Fails if the file has done more than grow since the command began.
 pub fn Input.open(self) -> Source {
-  path = @path else return Source { input: self, reader: io.stdin() }
-  source = Source.of(self, io.open(path))
+  opened = if @path is some(path) { some(io.open(path)) } else { io.open_stdin() }
+  file = take opened else {
+    // If standard input is a file that can only be read in order, it's opened again for the checks.
+    watched = if @bookmark is none { none } else { some(io.open(stdin_path())) }
+    return Source { input: self, reader: io.stdin(), file: watched }
+  }
+
+  source = Source.of(self, file)
 
   // The old bookmark is checked after the new one is taken, so no change can slip between them.
   source.check(@bookmark)
@@ -56,12 +65,22 @@ fn Source.of(input: Input, take file: io.File) -> Source {
   source
 }
 
-// Reads until this many bytes are buffered or the input ends, and returns how many are.
-pub fn Source.fill(edit self, size: Int) -> Int {
-  @reader.fill(size) catch e {
+// Reads until this many bytes are buffered or the input ends, and returns how many are. A file is
+// checked after each read, so the bytes of one that has changed are never used.
+pub inline fn Source.fill(edit self, size: Int) -> Int {
+  if @buffered().size < size { @read(size) }
+  @buffered().size
+}
+
+fn Source.read(edit self, size: Int) {
+  had = @buffered().size
+  has = @reader.fill(size) catch e {
     // This is how a Reader says that its file has become shorter.
     fail if e.reason is :busy and @file is not none { @changed() } else { e }
   }
+
+  // Once a file has been read to its fixed end, nothing that happens to it matters.
+  if has > had or @reader.size() is none { @check(@input.bookmark) }
 }
 
 pub inline fn Source.buffered(self) -> [u8] { @reader.buffered() }

@@ -1051,3 +1051,44 @@ test "NULs and marks hide no line's header, but stay inside a counted message" w
       == printed("12 <14>web: one11 <14>db: two23 <14>pg: three\n{mark}detail{frame}")
   })
 }
+
+// Each message's time, host and app, as inspect shows them.
+fn senders_shown(stream: Str) -> List<Text> {
+  listed = run_command("inspect", input: stream).stdout
+  listed.lines()[1..].filter(line => not line.starts_with("  | ")).map(line => "{line}")
+}
+
+test "an escaped LF doesn't spoil the header before it" with scenarios {
+  (first, second) = each(
+    ("<11>1 2027-01-06T07:14:29Z web app 7 - -", "\tat x"),
+    ("<11>Jan  6 07:14:29 app:", "ValueError: bad card"),
+  )
+
+  input = "{first}\n{second}\n"
+  with_tool(() => {
+    sent = run_command("normalize --escape-newlines", input: input).stdout
+    expect senders_shown(sent) == senders_shown(input)
+  })
+}
+
+test "messages whose header an LF touches come back exactly, and their pieces keep it"
+    with scenarios {
+  (web, db) = ("<11>1 2027-01-06T07:14:29Z web app 7 - -", "<14>1 2027-01-06T07:14:29Z db pg - - ")
+  input = as_frames([
+    "{web}\n\tat x",
+    "{web} \n\tat x",
+    "{web} #012\tat x",
+    "<11>Jan  6 07:14:29 app:\nValueError: bad card",
+    "<11>Jan  6 07:14:29 db pg:\n",
+    "{db}[x a=\"b\"]\n{"detail ".repeat(12)}",
+  ])
+
+  with_tool(() => {
+    expect run_command("normalize --escape-newlines --limit 128 -o sent", input: input)
+      == printed("")
+    expect run_command("rejoin --restore-newlines sent") == printed(input)
+
+    shown = senders_shown(input)
+    expect senders_shown(read_file("sent") else panic("it was written")) == shown + [shown[5]]
+  })
+}

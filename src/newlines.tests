@@ -1,3 +1,5 @@
+import ./header
+
 test "each LF is escaped, but no other control character" {
   expect escape("\na\r\n\t\n\n") == "#012a\r#012\t#012#012".bytes
 }
@@ -25,4 +27,62 @@ test "text that's nearly an escape comes back exactly" {
   message = each(parts) + each(parts) + each(parts) + each(parts)
   line = escape(message)
   expect not line.has('\n') and restore(line) == message.bytes
+}
+
+// The time, host and app that a message is read as having, even if it has no priority.
+fn sender_of(message: [u8]) -> Text {
+  with_priority = concat([if header.names_its_sender(message) { "<0>" } else { "" }, message])
+  found = header.parse(with_priority) else return "no header"
+  [found.timestamp, found.host, found.app].map(field => field.utf8_lossy()).join("|")
+}
+
+fn check_escaping(message: Str) {
+  line = escape(message)
+  expect not line.has('\n') and line.utf8() is not none
+  expect sender_of(line) == sender_of(message)
+  expect restore(line) == message.bytes
+}
+
+table Start   | text: Str {
+  rfc5424     | `<11>1 2027-01-06T07:14:29Z web app 7 ID [x k="\""] ` + "\u{feff}a b"
+  no_data     | "<11>1 - web app - - - a b"
+  bsd         | "<11>Jan  6 07:14:29 web app[7]: a b"
+  no_host     | "<11>Jan 6 07:14:29.5 app: a b: c"
+  no_app      | "<11>2027-01-06T07:14:29Z web a b"
+  no_time     | "<11>3proxy: a b"
+  no_priority | "Jan  6 07:14:29 db 3proxy: a b"
+}
+
+table Insert   | text: Str {
+  nothing      | ""
+  newline      | "\n"
+  escaped      | "#012"
+  escaped_hash | "#043012"
+  space        | " "
+  colon        | ":"
+  wide         | "é"
+}
+
+test "escaping keeps a message's time, host and app, wherever two LFs or escapes are" {
+  (start, first, second) = (each(Start.all).text, each(Insert.all).text, each(Insert.all).text)
+  places = List.filled_by(start.size + 1, at => at).filter(at => start.first_bytes(at).size == at)
+  for n, one in places {
+    for other in places[n..] {
+      check_escaping(start[..one] + first + start[one..other] + second + start[other..])
+    }
+  }
+}
+
+test "the same goes for any changes to a header, and for escaping twice" (
+  start: Start,
+  changes: [(u8, Insert, Bool)],
+) {
+  var message = copy start.text
+  for (place, insert, is_cut) in changes {
+    before = message.first_bytes(Int(place) % (message.size + 1))
+    message = before + insert.text + if is_cut { "" } else { message[before.size..] }
+  }
+
+  check_escaping(message)
+  check_escaping(escape(message).utf8_lossy())
 }

@@ -1,12 +1,6 @@
 # Notes
 
 ## Open questions about the spec
-- **What should `--escape-newlines` do with a `#012` that's already in a message?** Left alone, it would
-  come back as an LF with nothing said, against rule 3. So its `#` is escaped too, and the receiver gets
-  `#043012`. The other way is to send it as it is with a warning, and give up getting it back exactly.
-- **May an escaped LF change how a header is read?** It can where no space comes between them, as in
-  `app:#012` or RFC 5424's `- -#012`, so a receiver may misread that header's fields. It's written that
-  way all the same, since an added space would change the text. Rule 8 then goes by the escaped message.
 - **Should a NUL, then a byte-order mark, then a priority begin a line?** `cat` gives that if one file ends
   its records with NULs and the next has a mark. The NUL isn't right before a priority, and the mark isn't
   at a line's start, so both stay, and that record is read as more of the line before it.
@@ -35,6 +29,7 @@
     from the bugs fixed since.
 17. If a file is rotated or overwritten under any command, I get its messages once each, or I'm told,
     within README.md's limit. No command reads its own output.
+18. Escaping never changes a message's time, host or app, and restoring gives it back exactly.
 
 ## Other rules
 - Streams are written one after another, as they were named, and each one's messages in the order
@@ -81,7 +76,10 @@
 - `rejoin` reads only counted streams, and attaches no lines. It writes a message when its last piece
   arrives, and leftover pieces at the end.
 - Newlines are escaped in the whole of a message, even in its header or in a piece from an earlier run.
-  A stream that's escaped twice has to be restored twice.
+  A stream that's escaped twice has to be restored twice. But in a message that gets ` #text:`, the header
+  is left as it is up to its app, and in a BSD one up to its text.
+- A line with no priority also gets ` #text:` if escaping would change the time, host and app that it
+  names, or make it seem to name them.
 - `-o` replaces its file all at once, and refuses a file that's an input, even as standard input.
 - A pipe can only be named once, by whatever name, whether as a stream or as the rules file.
 - The rules are read before any stream, so a bad rule is reported in place of a question about framing.

@@ -204,6 +204,17 @@ The count, the limit and the checksum go by the escaped message, and a `#012` ma
 `#043` is the same kind of escape for the `#`. In turn `#043012` is written as `#043043012`, and so on,
 and restoring takes one `043` away again. Any other `#`, as in `#011` or `#043`, is left alone.
 
+**Escaping never changes a message's time, host or app.** Where a plain `#012` would, as it does right
+after some headers, ` #text:` is put between the header and the text. Restoring takes that away again.
+
+| The message | How it's written |
+|-|-|
+| `<11>1 - web app 7 - -`, an LF and `at x` | `<11>1 - web app 7 - - #text:#012at x` |
+| `<11>Jan 6 07:14:29 app:`, an LF and `Error: a` | `<11>Jan 6 07:14:29 app: #text:#012Error: a` |
+| `<11>one`, an LF and `two: three` | `<11> #text:one#012two: three` |
+| `<11>a#012:b#012`, whose app is left as it is | `<11>a#012: #text:b#043012` |
+| `<11>app: #text:a`, which seems to have the mark | `<11>app:  #text:#text:a`, with two spaces |
+
 ## What's proved
 The proofs are about messages in memory, and none rules out a panic or running out of memory.
 These are only tested, and the rules below rely on them:
@@ -233,9 +244,10 @@ These are only tested, and the rules below rely on them:
 **Escaping newlines**
 - With `--escape-newlines`, no frame holds an LF or exceeds the limit, and if a message is valid UTF-8,
   so is each of its frames.
-- Escaping changes only the LFs, and the `#` of a `#012`, `#043012`, `#043043012` and so on.
+- Unless a message needs the mark ` #text:`, escaping changes only the LFs, and the `#` of a `#012`,
+  `#043012`, `#043043012` and so on. Finding a mark, and where one is put, are only tested.
 - Escaping, dividing, rejoining and restoring any non-empty messages gives back exactly those messages,
-  even if they already held `#012`.
+  even if they already held `#012`. For a message with a mark, that rests on a check as it runs.
 - With `--restore-newlines`, the rules for rejoining still hold, except that each whole message comes
   out restored. That the pieces which are passed on aren't restored is only tested.
 
@@ -273,8 +285,10 @@ from there.
 **Checked as it runs**
 - Before a header is repeated in pieces, it's parsed with the start of a marker after it, to see that it
   reads the same. That each whole piece then does is only tested.
-- Nothing checks that escaping leaves a header readable. An LF right after one, with no space between,
-  gives `app:#012` or `- -#012`, and then a receiver may misread its time, host or app.
+- Each message that escaping changes is parsed again, to see that its time, host and app read the same.
+  If they don't, it gets the mark, and then it's checked again, and restored to see that it comes back
+  exactly. It's proved that no message gets past those checks. That a marked one never fails them, which
+  would stop the program, is only tested.
 - `rejoin` checks each message that it rejoins against its CRC-32, which catches accidents but not forgery.
 - When a file is opened, and after each read, it's checked to be no shorter, and to have the same CRC-32
   of its first 64 KiB.

@@ -21,7 +21,8 @@ pub data Header {
   process: [u8] = [],
   message_id: [u8] = [],
   structured_data: [u8] = [],
-  text: [u8],  // the rest of the message
+  details_size: Size = 0,  // in RFC 5424, how many of the header's bytes come after its app
+  text: [u8],              // the rest of the message
 }
 
 pub fn Header.names_host_or_app(self) -> Bool { not (@host.is_empty() and @app.is_empty()) }
@@ -29,6 +30,12 @@ pub fn Header.names_host_or_app(self) -> Bool { not (@host.is_empty() and @app.i
 // Whether `rest` is an end of `bytes`, and doesn't begin inside a character.
 pub spec fn is_clean_end(rest: [u8], bytes: [u8]) -> Bool {
   bytes.ends_with(rest) and not cuts.cuts_character(bytes, bytes.size - rest.size)
+}
+
+// Whether the bytes before a header's details hold no LF, and don't end inside a character.
+pub spec fn has_plain_names(header: Header, bytes: [u8]) -> Bool {
+  end = bytes.size - header.text.size - header.details_size
+  end >= 0 and not bytes[..end].has('\n') and not cuts.cuts_character(bytes, end)
 }
 
 pub spec fn has_single_words(header: Header) -> Bool {
@@ -53,7 +60,9 @@ spec fn size_of_parts(header: Header) -> Int {
 pub fn parse(message: [u8]) -> Header? {
   claim (result is not none) == is_present(message)
   claim if result is some(header) {
-    is_clean_end(header.text, message) and has_single_words(header)
+    is_clean_end(header.text, message)
+      and has_single_words(header)
+      and has_plain_names(header, message)
   }
 
   // No more is left out of the fields and the text than the punctuation of the emptiest header.
@@ -74,6 +83,23 @@ pub fn names_its_sender(line: [u8]) -> Bool {
 
   found = parse_bsd(0, line)
   not found.host.is_empty() and not found.app.is_empty()
+}
+
+// Like `parse`, but also reads the fields of a line with no priority that names its sender.
+pub fn parse_fields(message: [u8]) -> Header? {
+  claim if result is some(header) {
+    is_clean_end(header.text, message) and has_plain_names(header, message)
+  }
+
+  parse(message) else if names_its_sender(message) { some(parse_bsd(0, message)) } else { none }
+}
+
+// Whether two messages are read as having the same time, host and app.
+pub fn have_same_origin(one: [u8], other: [u8]) -> Bool {
+  match (parse_fields(one), parse_fields(other)) {
+    (some(a), some(b)) => a.timestamp == b.timestamp and a.host == b.host and a.app == b.app
+    (a, b) => a is none and b is none
+  }
 }
 
 // Returns the priority, and what follows it.
@@ -111,7 +137,9 @@ pub fn is_same_bsd_time(one: [u8], other: [u8]) -> Bool {
 
 // 1 TIMESTAMP HOST APP PROCESS MESSAGE-ID STRUCTURED-DATA TEXT
 fn parse_rfc5424(priority: Priority, after_priority: [u8]) -> Header? {
-  claim if result is some(header) { is_clean_end(header.text, after_priority) }
+  claim if result is some(header) {
+    is_clean_end(header.text, after_priority) and has_plain_names(header, after_priority)
+  }
 
   (timestamp, after_timestamp) = try read_field(try after_priority.strip_prefix("1 "))
   if not timestamp.is_empty() and time.parse(timestamp) is none { return none }
@@ -127,7 +155,18 @@ fn parse_rfc5424(priority: Priority, after_priority: [u8]) -> Header? {
   // A byte-order mark here only says that the text is UTF-8.
   after = rest[end..]
   text = after.strip_prefix(" \u{feff}") else after.strip_prefix(" ") else after
-  Header { priority, timestamp, host, app, process, message_id, structured_data, text }
+  details_size = after_app.size - text.size
+  Header {
+    priority,
+    timestamp,
+    host,
+    app,
+    process,
+    message_id,
+    structured_data,
+    details_size,
+    text,
+  }
 }
 
 // Returns a word, and what follows the space after it.
@@ -203,7 +242,7 @@ fn element_size(bytes: [u8]) -> Size? {
 // TIMESTAMP HOST APP[PROCESS]: TEXT, where any part may be missing. A host needs a timestamp before
 // it, or it couldn't be told from the text's first word.
 fn parse_bsd(priority: Priority, after_priority: [u8]) -> Header {
-  claim is_clean_end(result.text, after_priority)
+  claim is_clean_end(result.text, after_priority) and has_plain_names(result, after_priority)
 
   var header = Header { priority, text: after_priority }
   if read_bsd_timestamp(header.text) is some((timestamp, after_timestamp)) {
@@ -231,7 +270,7 @@ fn read_bsd_timestamp(bytes: [u8]) -> ([u8], [u8])? {
 // The size of the timestamp that `bytes` begin with, if it's like `Jan  6 07:14:29`. Its day
 // needn't be padded, and its seconds may have a fraction.
 fn bsd_timestamp_size(bytes: [u8]) -> Size? {
-  claim if result is some(size) { size <= bytes.size }
+  claim if result is some(size) { size <= bytes.size and not bytes[..size].has('\n') }
 
   end = try (shape_end(bytes, " _9 99:99:99") else shape_end(bytes, " 9 99:99:99"))
   if not months.any(name => bytes.starts_with(name)) { return none }

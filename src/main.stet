@@ -260,7 +260,6 @@ fn frames_of(message: [u8], options: Normalize) -> List<List<u8>> {
   }
 
   if options.escape_newlines {
-    proof newlines.stays_utf8(message)
     pieces.frames(newlines.escape(message), options.limit)
   } else {
     pieces.frames(message, options.limit)

@@ -3,13 +3,92 @@
 // A #012 that's already in the text mustn't come back as an LF, so its # is escaped in the same
 // way, which gives #043012. The same then goes for #043012, #043043012 and so on, and for no
 // other #.
+//
+// Those escapes are visible, so they could be read as more of a header. A message whose time, host
+// or app they'd change keeps those as they are, and gets a mark where its text starts.
+import ./cuts
+import ./header
+
+// Its space ends any header, and its other bytes can't be taken for indentation.
+const text_mark = " #text:"
 
 const newline_code = "012"
 const hash_code = "043"
 const code_size = 3
 const escapable = ascii_set("\n#")
 
+// A message's header up to its app, the rest of its header, and its text. Only the last two can
+// hold an LF.
+type Parts { names: [u8], details: [u8], text: [u8] }
+
+fn Parts.of(message: [u8]) -> Parts {
+  claim result.names + result.details + result.text == message and not result.names.has('\n')
+  claim if is_utf8(message) {
+    is_utf8(result.names) and is_utf8(result.details) and is_utf8(result.text)
+  }
+
+  found = header.parse_fields(message) else return Parts { names: [], details: [], text: message }
+  end = message.size - found.text.size
+  names_end = end - found.details_size
+  proof cuts.stays_utf8(message, end)
+  proof cuts.stays_utf8(message[..end], names_end)
+  Parts { names: message[..names_end], details: message[names_end..end], text: message[end..] }
+}
+
+// The parts on either side of a line's mark, if it has one.
+fn Parts.around_mark(line: [u8]) -> Parts? {
+  if line.size <= text_mark.size or not line.contains(text_mark) { return none }
+
+  // A header that didn't end with a space is read as ending with the mark's.
+  parts = Parts.of(line)
+  end = line.size - parts.text.size
+  at = if parts.text.starts_with(" ") { end } else { max(end - 1, 0) }
+  text = try line[at..].strip_prefix(text_mark)
+  names_end = min(parts.names.size, at)
+  Parts { names: line[..names_end], details: line[names_end..at], text }
+}
+
 pub fn escape(message: [u8]) -> List<u8> {
+  claim not result.has('\n') and original(result) == message
+  claim header.have_same_origin(result, message)
+  claim if is_utf8(message) { is_utf8(result) }
+
+  // A mark is only added where it's needed, and nothing but escapes changes otherwise.
+  claim if header.have_same_origin(escape_all(message), message)
+      and Parts.around_mark(escape_all(message)) is none {
+    result == escaped(message)
+  }
+
+  proof is_undone(message)
+  proof stays_utf8(message)
+  plain = escape_all(message)
+  keeps_origin = plain == message or header.have_same_origin(plain, message)
+  if keeps_origin and Parts.around_mark(plain) is none { return plain }
+
+  parts = Parts.of(message)
+  proof stays_utf8(parts.details)
+  proof stays_utf8(parts.text)
+  marked = concat([parts.names, escape_all(parts.details), text_mark, escape_all(parts.text)])
+  if not (header.have_same_origin(marked, message) and restore(marked) == message) {
+    panic("the mark ends a header where it ended before")
+  }
+
+  marked
+}
+
+pub fn restore(line: [u8]) -> List<u8> {
+  claim result == original(line)
+
+  parts = Parts.around_mark(line) else return restore_all(line)
+  concat([parts.names, restore_all(parts.details), restore_all(parts.text)])
+}
+
+pub spec fn original(line: [u8]) -> [u8] {
+  parts = Parts.around_mark(line) else return restored(line)
+  parts.names + restored(parts.details) + restored(parts.text)
+}
+
+fn escape_all(message: [u8]) -> List<u8> {
   claim result == escaped(message) and not result.has('\n')
 
   var line = List<u8>(), rest = message
@@ -33,7 +112,7 @@ pub fn escape(message: [u8]) -> List<u8> {
   line
 }
 
-pub fn restore(line: [u8]) -> List<u8> {
+fn restore_all(line: [u8]) -> List<u8> {
   claim result == restored(line)
 
   var message = List<u8>(), rest = line
@@ -67,7 +146,7 @@ spec fn is_code(text: [u8]) -> Bool {
   text.starts_with("012") or (text.starts_with("043") and is_code(text[3..]))
 }
 
-pub spec fn escaped(message: [u8]) -> [u8] {
+spec fn escaped(message: [u8]) -> [u8] {
   decreases message.size
   claim not result.has('\n') and result.size >= message.size
 
@@ -78,7 +157,7 @@ pub spec fn escaped(message: [u8]) -> [u8] {
   [first] + escaped(rest)
 }
 
-pub spec fn restored(line: [u8]) -> [u8] {
+spec fn restored(line: [u8]) -> [u8] {
   decreases line.size
 
   first = line.first() else return []
@@ -88,7 +167,7 @@ pub spec fn restored(line: [u8]) -> [u8] {
 }
 
 // Any message comes back exactly, even one that already holds escapes.
-pub proof fn is_undone(message: [u8]) {
+proof fn is_undone(message: [u8]) {
   decreases message.size
   claim restored(escaped(message)) == message
 
@@ -98,7 +177,7 @@ pub proof fn is_undone(message: [u8]) {
   }
 }
 
-pub proof fn stays_utf8(message: [u8]) {
+proof fn stays_utf8(message: [u8]) {
   decreases message.size
   claim if is_utf8(message) { is_utf8(escaped(message)) }
 

@@ -61,6 +61,8 @@ table Insert   | text: Str {
   space        | " "
   colon        | ":"
   wide         | "é"
+  mark         | " #text:"
+  mark_word    | "#text:"
 }
 
 test "escaping keeps a message's time, host and app, wherever two LFs or escapes are" {
@@ -85,4 +87,37 @@ test "the same goes for any changes to a header, and for escaping twice" (
 
   check_escaping(message)
   check_escaping(escape(message).utf8_lossy())
+}
+
+test "a message gets a mark if escapes would change its header, or it seems to have one" {
+  (message, line) = each(
+    ("<11>1 - web app 7 - -\n\tat x", "<11>1 - web app 7 - - #text:#012\tat x"),
+    ("<11>1 - web app 7 - [x k=\"\n\"]\n", "<11>1 - web app 7 - [x k=\"#012\"] #text:#012"),
+    ("<11>Jan  6 07:14:29 app:\nError: a", "<11>Jan  6 07:14:29 app: #text:#012Error: a"),
+    ("<11>one\ntwo: three", "<11> #text:one#012two: three"),
+    ("<11>a#012:b#012", "<11>a#012: #text:b#043012"),
+    ("<11>app: #text:a", "<11>app:  #text:#text:a"),
+  )
+
+  expect escape(message) == line.bytes and restore(line) == message.bytes
+}
+
+test "any other message has no mark" {
+  message = each(
+    "<11>1 - web app 7 - - \n\tat x",
+    "<11>1 - web app 7 - [x k=\"\n #text:\"] a",
+    "<11>Jan  6 07:14:29 web app:\nError: a",
+    "<11>Jan  6 07:14:29 app: \nError: a",
+    "<11>app: a #text:\n",
+    "<11>app:#text:",
+    " #text:",  // A count can't be 0, so this mustn't be restored as nothing.
+  )
+
+  expect escape(message) == message.replace("\n", "#012").bytes
+  check_escaping(message)
+}
+
+test "what was escaped before there were marks is still restored" {
+  message = each("<11>1 - web app 7 - -\n\tat x", "<11>Jan  6 07:14:29 app:\nValueError: bad card")
+  expect restore(message.replace("\n", "#012")) == message.bytes
 }

@@ -22,7 +22,6 @@ pub fn round_trip(
     // Each message leaves nothing behind, so the next one's pieces can't be mixed with it.
     invariant rejoiner.waiting.is_empty() and rejoiner.problems.is_empty()
 
-    proof newlines.is_undone(message)
     sent = if escapes_newlines { newlines.escape(message) } else { copy message }
     output.append(carry(edit rejoiner, sent, limit))
   }
@@ -251,7 +250,7 @@ fn output_for(edit rejoiner: Rejoiner, arrival: [u8]) -> List<List<u8>> {
 
 // What comes out for a whole message.
 spec fn written(message: [u8], restores_newlines: Bool) -> [u8] {
-  if restores_newlines { newlines.restored(message) } else { message }
+  if restores_newlines { newlines.original(message) } else { message }
 }
 
 spec fn Identity.is_of(self, piece: Piece) -> Bool {

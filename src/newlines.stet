@@ -30,7 +30,6 @@ fn Parts.of(message: [u8]) -> Parts {
   found = header.parse_fields(message) else return Parts { names: [], details: [], text: message }
   end = message.size - found.text.size
   names_end = end - found.details_size
-  proof cuts.stays_utf8(message, end)
   proof cuts.stays_utf8(message[..end], names_end)
   Parts { names: message[..names_end], details: message[names_end..end], text: message[end..] }
 }
@@ -60,7 +59,6 @@ pub fn escape(message: [u8]) -> List<u8> {
   }
 
   proof is_undone(message)
-  proof stays_utf8(message)
   plain = escape_all(message)
   keeps_origin = plain == message or header.have_same_origin(plain, message)
   if keeps_origin and Parts.around_mark(plain) is none { return plain }

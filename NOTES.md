@@ -38,8 +38,6 @@
   far as it went when the command began. All three open every stream before they write anything.
 - Standard output may be an input, and isn't read back. But that's refused for a pipe, and for a standard
   input that's partly read already or open for writing too, since there's no telling where those end.
-- A standard input of that kind is only checked for changes if it wasn't empty at first, and the program
-  has the right to open its file.
 - When a changed file stops a command, the messages that were held aren't written.
 - A stream also counts as fitting both framings if it begins like a counted one, has newlines, and
   its counts go wrong before any has led to a second header.

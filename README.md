@@ -47,7 +47,8 @@ and its last byte being read, you get its old messages, or the command names it 
 goes for all three commands, and for a file that's given as standard input.
 
 **Only a file that has become shorter, or whose first 64 KiB have changed, is noticed.** A change further
-in that leaves it as long is read without a warning.
+in that leaves it as long is read without a warning. And a standard input that's partly read already, or
+open for writing too, is only checked if it wasn't empty at first and the program may open its file.
 
 ## Framing
 Each stream is judged by its first 64 KiB. If those fit both framings, it asks:
@@ -220,8 +221,8 @@ The proofs are about messages in memory, and none rules out a panic or running o
 These are only tested, and the rules below rely on them:
 - Reading a header: where it ends, and its time, host, app and other fields. A line whose app isn't
   recognized counts as having none.
-- Reading files and pipes, byte-order marks, keeping streams apart, passing each stage's results to the
-  next, and writing the output.
+- Reading files and pipes, NULs and byte-order marks, keeping streams apart, passing each stage's results
+  to the next, and writing the output without reading it back.
 - The command line, its advice, and what `inspect` shows.
 
 **Dividing**
@@ -291,4 +292,4 @@ from there.
   would stop the program, is only tested.
 - `rejoin` checks each message that it rejoins against its CRC-32, which catches accidents but not forgery.
 - When a file is opened, and after each read, it's checked to be no shorter, and to have the same CRC-32
-  of its first 64 KiB.
+  of its first 64 KiB. That this happens under every command is only tested.

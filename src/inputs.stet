@@ -1,9 +1,9 @@
-// The files and pipes that a command reads. Nothing else opens them, so every command notices a
-// file that's replaced or overwritten.
+// The files and pipes that a command reads. Every stream is read through here, so every command
+// notices a file that's replaced or overwritten.
 import io
 import ./bookmark { Bookmark, checked_size }
 
-// A stream or a rules file, as it was when the command began. Standard input has no path. Inputs
+// A stream or a rules file that was named on the command line. Standard input has no path. Inputs
 // are compared by `stat`, since one file has many names.
 pub type Input {
   pub readonly name: Text,
@@ -14,6 +14,7 @@ pub type Input {
 
 fn stdin_path() -> Path { "/dev/stdin" }
 
+// Bookmarks a file at once, since it may be rotated while the command waits for a pipe.
 pub fn Input.new(name: Str, path: Path?) -> Input {
   place = path else stdin_path()
   stat = io.stat(place)
@@ -52,7 +53,7 @@ pub fn Input.open(self) -> Source {
   source
 }
 
-// An input that's open, and is read in order. Its bookmark is from when it was first opened.
+// An input that's open, and is read in order. Its bookmark is a new one, from `Input.open`.
 pub type Source { input: Input, reader: io.Reader, file: io.File? = none }
 
 fn Source.of(input: Input, take file: io.File) -> Source {

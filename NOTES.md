@@ -1,35 +1,24 @@
 # Notes
 
-## Open questions about the spec
-- **Should a NUL, then a byte-order mark, then a priority begin a line?** `cat` gives that if one file ends
-  its records with NULs and the next has a mark. The NUL isn't right before a priority, and the mark isn't
-  at a line's start, so both stay, and that record is read as more of the line before it.
-
 ## Rules that must always hold
 1. Nothing that my receiver is sent exceeds its limit.
 2. No piece begins or ends in the middle of a character.
-3. Rejoining gives me back each message exactly, or tells me that it can't.
-4. A newline inside a counted message never splits it.
-5. When a stream fits both framings, I'm asked, and nothing is written until I've chosen.
-6. A line is never attached to another stream's message, or against what its header says, apart from
-   the elements that my rules ignore.
-7. No log text is lost unless I'm told.
-8. A piece's header reads as its message's own, or if that can't be repeated, as just its priority.
-9. A stream that's recognized as starting inside a frame is never split at its newlines unless I choose
-   that, and I'm told of any text that's left out.
+3. A piece's header reads as its message's own, or if that can't be repeated, as just its priority.
+4. Rejoining gives me back each message exactly, or tells me that it can't.
+5. A newline inside a counted message never splits it.
+6. When a stream fits both framings, as one does that's recognized as starting inside a frame, I'm asked,
+   and nothing is written until I've chosen.
+7. No log text is lost unless I'm told. Whatever my rules say, each line's text comes out once, after its
+   message's earlier lines.
+8. Whatever my rules say, a line is never attached to another stream's message, or against what it says
+   about its sender. That's its header, apart from the elements that my rules ignore, or the time, host and
+   app that it names without a priority. It makes no difference whether a space follows its tag.
+9. A line that a `starts` rule decides always begins a message.
 10. A byte-order mark at a stream's start changes none of its messages.
-11. A line that names its own time, host and app is never attached to another sender's message, with or
-    without a space after its tag.
-12. Whatever my rules say, each line's text comes out once, after its message's earlier lines, and a
-    line with a header never joins another stream's, host's or app's message.
-13. A line that a `starts` rule decides always begins a message.
-14. With no rules, every answer is as it was before there were rules, apart from the bugs fixed since.
-15. With `--escape-newlines`, no frame that's written holds an LF.
-16. Without `--escape-newlines` and `--restore-newlines`, every answer is as it was before them, apart
-    from the bugs fixed since.
-17. If a file is rotated or overwritten under any command, I get its messages once each, or I'm told,
+11. With `--escape-newlines`, no frame that's written holds an LF. Escaping never changes a message's time,
+    host or app, and restoring gives it back exactly.
+12. If a file is rotated or overwritten under any command, I get its messages once each, or I'm told,
     within README.md's limit. No command reads its own output.
-18. Escaping never changes a message's time, host or app, and restoring gives it back exactly.
 
 ## Other rules
 - Streams are written one after another, as they were named, and each one's messages in the order

@@ -72,6 +72,7 @@ counted in the offsets that they report, but not in the 64 KiB.
 In a newline stream, NULs right before a priority, or at the stream's very end, end the line as an LF
 does, but never make an empty line. One mark at a line's start, right before a priority, is skipped.
 There's no warning for either. Other NULs and marks stay, as does everything inside a counted message.
+So a NUL, a byte-order mark and then a priority don't begin a line.
 
 ### A capture that starts inside a frame
 If a stream would otherwise be lines, and its first non-empty line has no priority, its first 64 KiB are

@@ -1,18 +1,47 @@
-// These tests run the real main on a simulated machine.
+// These tests run the real main on a simulated machine. So do those in commands/, which has a file
+// for each topic, and shares the helpers here.
 import server/scenarios {
   CommandResult, check_all_or_nothing, read_file, run_command, start_command, write_file,
 }
 import ./counted
 
-fn with_tool(scene: fn()) {
+pub fn with_tool(scene: fn()) {
   files = [("lines", "<13>a\r\n<13>b"), ("counts", "11 <13>c\n<13>d5 <13>e")]
   scenarios.run(main, autostart: false, files: files.map(x => (x.0, x.1.bytes)), scene)
 }
 
-fn printed(stdout: Str) -> CommandResult { CommandResult { stdout } }
+pub fn printed(stdout: Str) -> CommandResult { CommandResult { stdout } }
 
-fn refused(message: Str) -> CommandResult {
+pub fn refused(message: Str) -> CommandResult {
   CommandResult { exit_code: 2, stderr: "logframe: {message}\n" }
+}
+
+pub const mark = "\u{feff}"
+
+pub fn as_frames(messages: [Text]) -> Text { messages.map(one => "{one.size} {one}").join("") }
+
+pub table Fragment | text: Str {
+  newline          | "\n"
+  line_ending      | "\r\n"
+  indent           | "\t"
+  count            | "5 "
+  priority         | "<13>"
+  marker           | "[piece 1/1 00000000] "
+  escaped          | "#012"
+  escaped_hash     | "#043012"
+  wide             | "😀€é"
+  filler           | "the quick brown fox jumps over the lazy dog"
+}
+
+pub fn spelled(text: [Fragment]) -> Text { text.map(fragment => fragment.text).join("") }
+
+pub fn check_frames_fit(stream: [u8], limit: Int) {
+  var rest = stream
+  while not rest.is_empty() {
+    :whole(_, after) = counted.read_frame(rest) else panic("the output is counted")
+    expect rest.size - after.size <= limit
+    rest = after
+  }
 }
 
 test "either framing becomes a counted stream" with scenarios {
@@ -22,32 +51,6 @@ test "either framing becomes a counted stream" with scenarios {
     expect run_command("normalize --framing counted", input: "5 <13>a\r\n6 <13>b\n\n")
       == printed("5 <13>a6 <13>b\n")
     expect run_command("normalize --framing counted", input: "") == printed("")
-  })
-}
-
-test "damage is reported, and other streams are still read" with scenarios {
-  with_tool(() => {
-    expect run_command("normalize --framing counted - counts", input: "5 <13>a9 <13>b")
-      == CommandResult {
-        exit_code: 1,
-        stdout: "5 <13>a11 <13>c\n<13>d5 <13>e",
-        stderr: "logframe: -: the stream ends inside the message at byte 7, so that one was left out\n",
-      }
-
-    expect run_command("normalize --framing counted", input: "5 <13>abc") == CommandResult {
-      exit_code: 1,
-      stdout: "5 <13>a",
-      stderr: "logframe: -: expected a count at byte 7, so the rest of the stream was left out\n",
-    }
-  })
-}
-
-test "frames that cross the reader's chunks are read whole" with scenarios {
-  input = List.filled_by(40, n => counted.frame("<13>" + "x\n".repeat(n * n * 3))).flatten()
-  with_tool(() => {
-    write_file("long", input)
-    expect run_command("normalize -l 10000 long").stdout.bytes == input
-    expect run_command("normalize -l 10000", input: input).stdout.bytes == input
   })
 }
 
@@ -76,49 +79,6 @@ test "each stream's framing is worked out by itself" with scenarios {
   with_tool(() => {
     expect run_command("normalize lines counts") == printed("5 <13>a5 <13>b11 <13>c\n<13>d5 <13>e")
     expect run_command("normalize", input: "") == printed("")
-  })
-}
-
-test "a stream that fits both framings needs a choice before anything is written" with scenarios {
-  with_tool(() => {
-    write_file("both", "12 <13>f\n<13>g\n")
-    question = CommandResult {
-      exit_code: 3,
-      stderr: "logframe: both fits both framings: its opening is 1 counted message, or 2 lines\n"
-        + "logframe: choose with --framing both=counted or --framing both=newline\n",
-    }
-
-    expect run_command("normalize lines both") == question
-    expect run_command("normalize lines both -o out") == question
-    expect read_file("out") is none
-    expect run_command("normalize lines both --framing both=counted")
-      == printed("5 <13>a5 <13>b12 <13>f\n<13>g\n")
-    expect run_command("normalize both --framing both=newline") == printed("8 12 <13>f5 <13>g")
-    expect run_command("normalize both --framing other=newline")
-      == refused("--framing names other, which isn't one of the inputs")
-  })
-}
-
-test "the choice that's advised can be followed, whatever the stream is called" with scenarios {
-  name = each("-", "both", "-x", "two words", "it's", "a=b")
-  both = "12 <13>f\n<13>g\n"
-  with_tool(() => {
-    write_file(name, both)
-    operand = "-- {shlex.quote(name)}"
-    advice = run_command("normalize {operand}", input: both).stderr.lines()[1]
-    (_, some(options)) = advice.cut_text("choose with ") else panic("it advises")
-    (as_counted, some(as_lines)) = options.cut_text(" or ") else panic("it gives two choices")
-    expect run_command("normalize {as_counted} {operand}", input: both) == printed(both)
-    expect run_command("normalize {as_lines} {operand}", input: both)
-      == printed("8 12 <13>f5 <13>g")
-    expect run_command("inspect {as_counted} {operand}", input: both).exit_code == 0
-  })
-}
-
-test "a choice that's misspelled or forgotten is refused" with scenarios {
-  with_tool(() => {
-    expect run_command("normalize lines --framing {each("lines", "-=", "-o out")}")
-      == refused("--framing must be counted, newline, FILE=counted or FILE=newline (see --help)")
   })
 }
 
@@ -211,68 +171,6 @@ test "the limit is 1024 unless it's given" with scenarios {
   })
 }
 
-test "a stream is judged by its first 64 KiB, and no more" with scenarios {
-  // These end inside their only message, which is in doubt only if the opening shows that.
-  cut_short = "99999 <13>a\n" + "b".repeat(65536 - 12)
-  with_tool(() => {
-    expect run_command("normalize", input: cut_short).exit_code == 3
-    expect run_command("normalize", input: cut_short + "b").exit_code == 1
-    expect run_command("normalize", input: cut_short + "\n<13>c").exit_code == 1
-  })
-}
-
-test "every stream in doubt is asked about at once, and inspect shows none" with scenarios {
-  with_tool(() => {
-    write_file("both", "12 <13>f\n<13>g\n")
-    expect run_command("inspect lines both -", input: "1 <13>a\n2 <13>b\n") == CommandResult {
-      exit_code: 3,
-      stderr: "logframe: both fits both framings: its opening is 1 counted message, or 2 lines\n"
-        + "logframe: choose with --framing both=counted or --framing both=newline\n"
-        + "logframe: - fits both framings: its opening is 1 counted message, and then a count that "
-        + "doesn't fit, or 2 lines\n"
-        + "logframe: choose with --framing -=counted or --framing -=newline\n",
-    }
-  })
-}
-
-test "a stream that ends anywhere keeps its whole messages, and says what's left out"
-    with scenarios {
-  (first, second) = ("10 <13>a\n\tb\nc", "12 <13>d\n5 <13>")
-  size = each(1..second.size)
-  command = each("normalize --framing counted", "rejoin", "inspect --framing counted")
-  with_tool(() => {
-    expect run_command(command, input: first + second[..size]) == CommandResult {
-      exit_code: 1,
-      stdout: run_command(command, input: first).stdout,
-      stderr: "logframe: -: the stream ends inside the message at byte 13, so that one was left out\n",
-    }
-  })
-}
-
-table Fragment | text: Str {
-  newline      | "\n"
-  line_ending  | "\r\n"
-  indent       | "\t"
-  count        | "5 "
-  priority     | "<13>"
-  marker       | "[piece 1/1 00000000] "
-  escaped      | "#012"
-  escaped_hash | "#043012"
-  wide         | "😀€é"
-  filler       | "the quick brown fox jumps over the lazy dog"
-}
-
-fn spelled(text: [Fragment]) -> Text { text.map(fragment => fragment.text).join("") }
-
-fn check_frames_fit(stream: [u8], limit: Int) {
-  var rest = stream
-  while not rest.is_empty() {
-    :whole(_, after) = counted.read_frame(rest) else panic("the output is counted")
-    expect rest.size - after.size <= limit
-    rest = after
-  }
-}
-
 test "counted messages fit the limit, and come back as they were sent" (
   texts: [List<Fragment>],
   extra: u8,
@@ -285,22 +183,6 @@ test "counted messages fit the limit, and come back as they were sent" (
     expect sent.exit_code == 0 and sent.stderr.is_empty()
     check_frames_fit(sent.stdout, limit)
     expect run_command("rejoin", input: sent.stdout) == printed(input.utf8_lossy())
-  })
-}
-
-test "a stream's last frame is read whole, however little of it is in the last chunk"
-    with scenarios {
-  input = counted.frame("<13>" + "x\n".repeat(each(2100, 3000, 7000, 40_000)))
-  with_tool(() => {
-    write_file("long", input)
-    expect run_command("rejoin {each("long", "-")}", input: input) == printed(input.utf8_lossy())
-  })
-}
-
-test "a line loses only its ending, and an empty one is kept" with scenarios {
-  with_tool(() => {
-    expect run_command("normalize", input: "<13>a \t\n\n b\r\r\n \r\n\n")
-      == printed("15 <13>a \t\n\n b\r\n \n")
   })
 }
 
@@ -381,152 +263,6 @@ test "a file that's named after a slow pipe may grow meanwhile, but not be repla
     }
   })
 }
-
-test "a message is passed on when its last byte arrives, though the pipe stays open"
-    with scenarios {
-  with_tool(() => {
-    process = start_command("rejoin")
-    process.type_text("9 <13>abcd")
-    expect process.wait_for_exit(1s) is none
-    process.type_text("e")
-    expect process.wait_for_exit(1s) is none
-    expect process.stdout() == "9 <13>abcde"
-  })
-}
-
-test "however a pipe's bytes are cut up, just the frames that have arrived are out" with scenarios {
-  frames = ["7 <13>a\nb", "14 <13>5 <13>c\n\td", "5 <13>e"]
-  (stream, step) = (frames.join(""), each(1..=12))
-  with_tool(() => {
-    process = start_command("rejoin")
-    for start in 0..stream.size by step {
-      end = min(start + step, stream.size)
-      process.type_text(stream[start..end])
-      expect process.wait_for_exit(1s) is none
-
-      arrived = List.filled_by(frames.size + 1, count => frames[..count].join(""))
-      expect arrived.last_where(whole => whole.size <= end) == process.stdout()
-    }
-  })
-}
-
-fn late_start_warning(at: Int) -> Text {
-  "logframe: -: the first whole message is at byte {at}, so what came before it was left out\n"
-}
-
-test "a capture that starts inside a frame isn't split at its newlines unasked" with scenarios {
-  frames = "16 <14>db: up\nagain".repeat(2)
-  input = "status 200{frames}"
-  with_tool(() => {
-    expect run_command("normalize", input: input) == CommandResult {
-      exit_code: 3,
-      stderr: "logframe: - fits both framings: its opening is counted messages from byte 10, or 3 "
-        + "lines\nlogframe: choose with --framing -=counted or --framing -=newline\n",
-    }
-
-    expect run_command("normalize --framing counted", input: input)
-      == CommandResult { exit_code: 1, stdout: frames, stderr: late_start_warning(10) }
-    expect run_command("normalize --framing newline", input: input)
-      == printed("23 status 20016 <14>db: up18 again16 <14>db: up5 again")
-    expect run_command("rejoin", input: input) == CommandResult {
-      exit_code: 1,
-      stderr: "logframe: -: expected a count at byte 0, so the rest of the stream was left out\n",
-    }
-  })
-}
-
-test "a stream that begins with a header is lines, though it quotes frames" with scenarios {
-  input = each("", "\n", "\r\n\n") + "<13>tap: saw 5 <13>a5 <13>b\n<13>tap: done\n"
-  with_tool(() => {
-    expect run_command("normalize", input: input)
-      == printed("27 <13>tap: saw 5 <13>a5 <13>b13 <13>tap: done")
-    expect run_command("normalize --framing counted", input: input).stdout == ""
-  })
-}
-
-// Finds the earliest byte that begins two frames by trying every count there, not by reading one.
-fn earliest_frames(stream: [u8]) -> Int? {
-  counts = List.filled_by(stream.size, at => "{at + 1} ")
-  for start in 0..stream.size {
-    if not stream[start].is_digit() { continue }
-    for at, count in counts {
-      rest = stream[start..].strip_prefix(count) else continue
-      message = rest.slice(0, at + 1) else continue
-      next = rest[message.size..].trim_start_chars(ascii_set("\r\n"))
-      if message.starts_with("<13>") and counts.any(other => next.starts_with("{other}<13>")) {
-        return start
-      }
-    }
-  }
-
-  none
-}
-
-test "whatever comes before a capture's first frame, I'm asked, and told what's left out" (
-  tail: [Fragment],
-  number: u16?,
-  texts: [List<Fragment>; 3],
-) with scenarios {
-  gap = each("", "\n", "\r\n")
-  frames = texts.flat_map(text => concat([counted.frame("<13>{spelled(text)}"), gap]))
-  input = concat([gap, "x", spelled(tail), number.map(n => "{n}") else "", frames])
-  start = earliest_frames(input) else panic("it has two frames")
-  command = each("normalize", "inspect")
-  with_tool(() => {
-    asked = run_command(command, input: input)
-    expect asked.exit_code == 3 and asked.stdout == ""
-
-    // Line endings stand in for what's left out, so that any later damage keeps its offset.
-    blanked = concat(["\n".repeat(start), input[start..]])
-    rest = run_command("{command} --framing counted", input: blanked)
-    expect run_command("{command} --framing counted", input: input)
-      == CommandResult { ..rest, exit_code: 1, stderr: late_start_warning(start) + rest.stderr }
-  })
-}
-
-test "a counted stream is never read as lines, wherever in its first frame it starts"
-    with scenarios {
-  first = "31 <13>GET 200 3 abcde\n\tat 2\r\n\n404"
-  input = first[each(0..first.size)..] + "7 <13>a\nb7 <13>c\nd"
-  with_tool(() => {
-    listed = run_command("inspect", input: input).stdout
-
-    // One that starts right at a priority can't be told from a line that quotes frames.
-    expect listed.starts_with("== -: newline framing") == input.starts_with("<13>")
-  })
-}
-
-test "a late start is looked for in the first 64 KiB, and no more" with scenarios {
-  input = "1".repeat(65536 - 13) + "5 <13>a5 <13>bXX"
-  with_tool(() => {
-    expect run_command("normalize", input: input).exit_code == 3
-    expect run_command("normalize --framing counted", input: input) == CommandResult {
-      exit_code: 1,
-      stdout: "5 <13>a5 <13>b",
-      stderr: late_start_warning(65523)
-        + "logframe: -: expected a count at byte 65537, so the rest of the stream was left out\n",
-    }
-
-    expect run_command("normalize", input: "1{input}").exit_code == 0
-    expect run_command("normalize --framing counted", input: "1{input}").stdout == ""
-  })
-}
-
-test "a pipe that starts cleanly isn't kept waiting for its opening once it's chosen"
-    with scenarios {
-  stream = each("5 <13>aX", "\n<13>")
-  with_tool(() => {
-    process = start_command("normalize --framing counted")
-    for at in 0..stream.size {
-      expect process.wait_for_exit(1s) is none
-      process.type_text(stream[at..at + 1])
-    }
-
-    expect process.wait_for_exit(1s) == 1
-  })
-}
-
-const mark = "\u{feff}"
 
 test "a byte-order mark doesn't hide a stream's first count or header" with scenarios {
   frame = "16 <14>db: up\nagain"
@@ -666,8 +402,6 @@ test "inspect shows no header for a line that has no priority" with scenarios {
 }
 
 const shop = "<11>Jan  6 07:14:29 web1 shop[7]: "
-
-fn as_frames(messages: [Text]) -> Text { messages.map(one => "{one.size} {one}").join("") }
 
 // Expects these rules to make just these messages of the lines, in either framing.
 fn check_rules(file: Str, lines: [Text], messages: [Text]) {
@@ -1031,14 +765,6 @@ test "a colon doesn't make a tag of a host, a time of day or JSON" with scenario
 
   with_tool(() => {
     expect run_command("inspect", input: input) == printed("{listed}\n")
-  })
-}
-
-test "a NUL after each record ends it" with scenarios {
-  input = "<12>shop: one\0<11>shop: boom\nKeyError: 'card'\0<14>db: a\0b\0<999>c\0"
-  with_tool(() => {
-    expect run_command("normalize", input: input)
-      == printed("13 <12>shop: one31 <11>shop: boom\nKeyError: 'card'18 <14>db: a\0b\0<999>c")
   })
 }
 

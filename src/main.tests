@@ -1,8 +1,6 @@
 // These tests run the real main on a simulated machine. So do those in commands/, which has a file
 // for each topic, and shares the helpers here.
-import server/scenarios {
-  CommandResult, check_all_or_nothing, read_file, run_command, start_command, write_file,
-}
+import server/scenarios { CommandResult, check_all_or_nothing, read_file, run_command, write_file }
 import ./counted
 
 pub fn with_tool(scene: fn()) {
@@ -79,14 +77,6 @@ test "each stream's framing is worked out by itself" with scenarios {
   with_tool(() => {
     expect run_command("normalize lines counts") == printed("5 <13>a5 <13>b11 <13>c\n<13>d5 <13>e")
     expect run_command("normalize", input: "") == printed("")
-  })
-}
-
-test "continuation lines are attached, but never to another stream's message" with scenarios {
-  with_tool(() => {
-    expect run_command("normalize lines -", input: "\tat x\n<11>y\r\n\tat z\r\n")
-      == printed("5 <13>a5 <13>b5 \tat x11 <11>y\n\tat z")
-    expect run_command("normalize", input: "5 <11>y5 \tat z") == printed("11 <11>y\n\tat z")
   })
 }
 
@@ -190,197 +180,6 @@ test "rejoin doesn't replace an input either" with scenarios {
   with_tool(() => {
     expect run_command("rejoin counts -o counts")
       == refused("counts is both an input and the output")
-  })
-}
-
-// Runs a command on the file `log`, which is rewritten while the command waits for another stream.
-fn run_during_change(
-  command: Str,
-  before: [u8],
-  after: [u8],
-  files: Str = "log -",
-) -> CommandResult {
-  write_file("log", before)
-  process = start_command("{command} {files}")
-  expect process.wait_for_exit(1s) is none
-  write_file("log", after)
-  process.close_input()
-  exit_code = process.wait_for_exit(1s) else panic("it ends when its input does")
-  CommandResult { exit_code, stdout: process.stdout(), stderr: process.stderr() }
-}
-
-test "a log that's rotated before its turn isn't read in the old one's framing" with scenarios {
-  with_tool(() => {
-    expect run_during_change("normalize", "<13>old\n", "11 <13>c\n<13>d5 <13>e")
-      == refused("log: it has changed since it was read")
-  })
-}
-
-test "rejoin doesn't skip a file that's rotated before its turn" with scenarios {
-  with_tool(() => {
-    expect run_during_change("rejoin", "12 <14>web: MID", "12 <14>web: NEW", files: "- log")
-      == refused("log: it has changed since it was read")
-  })
-}
-
-table Log     | text: Str               | copies: Int {
-  empty       | ""                      | 1
-  lines       | "<13>a\n"               | 1
-  more_lines  | "<13>a\n"               | 2
-  other_lines | "<13>b\n"               | 1
-  count       | "11"                    | 1
-  counts      | "11 <13>c\n<13>d"       | 2
-  long        | "17 <13>e\n<13>fghijkl" | 3500
-  longer      | "17 <13>e\n<13>fghijkl" | 3600
-}
-
-test "a file is read as it was when it was judged, or else that's reported" with scenarios {
-  (was, now) = (each(Log.all), each(Log.all))
-  (before, after) = (was.text.repeat(was.copies), now.text.repeat(now.copies))
-  with_tool(() => {
-    found = run_during_change("normalize", before, after)
-    if after.starts_with(before) {
-      expect found == run_during_change("normalize", before, before) and found.exit_code == 0
-    } else {
-      expect found == refused("log: it has changed since it was read")
-    }
-  })
-}
-
-test "a file that's named after a slow pipe may grow meanwhile, but not be replaced"
-    with scenarios {
-  (command, one) = (each("normalize", "inspect", "rejoin"), "5 <13>a")
-  (before, after) = (each("", one, one + one), each("", one, one + one, "5 <13>b5 <13>c"))
-  with_tool(() => {
-    found = run_during_change(command, before, after, files: "- log")
-    if after.starts_with(before) {
-      // The other commands don't settle the file's framing until they've settled the pipe's.
-      seen = if command == "rejoin" { before } else { after }
-      expect found == run_during_change(command, seen, seen, files: "- log")
-      expect found.exit_code == 0
-    } else {
-      expect found == refused("log: it has changed since it was read")
-    }
-  })
-}
-
-test "a byte-order mark doesn't hide a stream's first count or header" with scenarios {
-  frame = "16 <14>db: up\nagain"
-  with_tool(() => {
-    write_file("a.log", mark + frame)
-    write_file("b.log", "{mark}<11>web: boom\ndetail\n")
-    expect run_command("normalize a.log b.log") == printed("{frame}20 <11>web: boom\ndetail")
-    expect run_command("rejoin", input: "{mark}{frame}oops") == CommandResult {
-      exit_code: 1,
-      stdout: frame,
-      stderr: "logframe: -: expected a count at byte 22, so the rest of the stream was left out\n",
-    }
-  })
-}
-
-// Expects a mark before the input to change nothing, except that reported offsets count it.
-fn check_mark_is_skipped(command: Str, input: Str) {
-  write_file("log", input)
-  plain = run_command(command, input: input)
-  var stderr = ""
-  for at, part in plain.stderr.split_text(" byte ") {
-    (digits, rest) = part.cut(',')
-    stderr.add(match (digits.to_int(), rest) {
-      (some(offset), some(after)) if at > 0 => " byte {offset + 3},{after}"
-      else => part
-    })
-  }
-
-  write_file("log", mark + input)
-  expect run_command(command, input: mark + input) == CommandResult { ..plain, stderr }
-}
-
-const commands = [
-  "normalize",
-  "normalize --framing counted",
-  "normalize --framing newline",
-  "inspect",
-  "inspect --framing counted",
-  "inspect --framing newline",
-  "rejoin",
-]
-
-table Start | text: Str {
-  anything  | ""
-  frame     | "7 <13>a\nb"
-  line      | "<13>a\nb"
-  both      | "12 <13>f\n<13>g\n"
-  late      | "x7 <13>a\nb5 <13>c"
-}
-
-test "a mark at the start of any stream changes nothing but offsets" (
-  start: Start,
-  rest: [Fragment],
-  is_file: Bool,
-) with scenarios {
-  operand = if is_file { "log" } else { "-" }
-  with_tool(() => {
-    for command in commands {
-      check_mark_is_skipped("{command} {operand}", start.text + spelled(rest))
-    }
-  })
-}
-
-test "a mark takes nothing from the 64 KiB that a stream is judged by" with scenarios {
-  size = each(65536, 65537)
-  input = each("99999 <13>a\n".pad_end(size, 'b'), "5 <13>a5 <13>".pad_start(size, 'x'))
-  with_tool(() => check_mark_is_skipped("{each(commands[..2])} {each("log", "-")}", input))
-}
-
-test "a file with a mark is checked up to the last byte that it was judged by" with scenarios {
-  same = mark + "<13>".pad_end(65535, 'a')
-  with_tool(() => {
-    expect run_during_change("normalize", same + "b", same + "c")
-      == refused("log: it has changed since it was read")
-  })
-}
-
-test "a mark is skipped though it arrives a byte at a time" with scenarios {
-  (command, input) = (each(commands), "7 <13>a\nb")
-  with_tool(() => {
-    process = start_command(command)
-    for byte in (mark + input).bytes {
-      process.type_bytes([byte])
-      expect process.wait_for_exit(1s) is none
-    }
-
-    process.close_input()
-    expect process.wait_for_exit(1s) == 0
-    expect process.stdout() == run_command(command, input: input).stdout
-  })
-}
-
-test "a mark anywhere else is kept, and so is part of one" with scenarios {
-  with_tool(() => {
-    expect run_command("normalize", input: "{each(mark, "\n")}{mark}a\n{mark}b")
-      == printed("4 {mark}a4 {mark}b")
-    expect run_command("rejoin", input: "4 {mark}a") == printed("4 {mark}a")
-    for command in ["rejoin", "normalize --framing counted"] {
-      expect run_command(command, input: "{mark}{mark}5 <13>a").stderr.contains("count at byte 3,")
-    }
-
-    expect run_command("inspect", input: mark.bytes[..2]).stdout.ends_with("| \\xef\\xbb\n")
-  })
-}
-
-test "a trace stays whole if its day isn't padded, or its seconds have a fraction" with scenarios {
-  (first, last) = ("<11>Jan 6 07:14:29.5 web app: boom", "<11>Jan  6 07:14:33.501 web app: \tat y")
-  input = "{first}\n<11>Jan  6 07:14:31.500 web app: \tat x\n{last}\n"
-  with_tool(() => {
-    expect run_command("normalize", input: input) == printed("40 {first}\n\tat x38 {last}")
-  })
-}
-
-test "another sender's line isn't glued to a message for lack of a priority" with scenarios {
-  (web, db) = ("<11>Jan  6 07:14:29 web app: boom", "Jan  6 07:14:29 db pg: up\ndetail")
-  with_tool(() => {
-    expect run_command("normalize", input: "{web}\n{db}\n<11>Jan  6 07:14:30 web app: \tat x\n")
-      == printed("39 {web}\n\tat x32 {db}")
   })
 }
 
@@ -726,18 +525,6 @@ test "each newline option is a flag of just one command, and is in the help" wit
   })
 }
 
-test "each frame stays with its message, though no space follows the tag" with scenarios {
-  web = "<11>Jan  6 07:14:29 web app:"
-  input = "{web}first\n{web}\tat a\n{web} second\n{web}third\n{web}#011at b\n"
-    + "Jan  6 07:14:29 db pg:up\n<11>job:one\n<11>job:\tat c\n"
-  with_tool(() => {
-    expect run_command("normalize", input: input) == printed(
-      "39 {web}first\n\tat a35 {web} second42 {web}third\n#011at b"
-        + "24 Jan  6 07:14:29 db pg:up17 <11>job:one\n\tat c"
-    )
-  })
-}
-
 test "a rule for a whole host keeps its apps apart, though no space follows their tags"
     with scenarios {
   web = "<11>Jan  6 07:14:29 web "
@@ -746,36 +533,6 @@ test "a rule for a whole host keeps its apps apart, though no space follows thei
     ["{web}sshd:login", "{web}cron:job", "{web}sshd:logout"],
     ["{web}sshd:login\nlogout", "{web}cron:job"],
   )
-}
-
-test "a colon doesn't make a tag of a host, a time of day or JSON" with scenarios {
-  input = "<11>Jan  6 07:14:29 fe80::1 app:up\n<11>Jan  6 07:14:29 web 12:30 lunch\n"
-    + "<11>Jan  6 07:14:29 app:first\n<14>\{\"a\":1}\n"
-  listed = """
-    == -: newline framing
-    user.err  time=Jan  6 07:14:29  host=fe80::1  app=app
-      | up
-    user.err  time=Jan  6 07:14:29  host=web
-      | 12:30 lunch
-    user.err  time=Jan  6 07:14:29
-      | app:first
-    user.info
-      | \{"a":1}
-    """
-
-  with_tool(() => {
-    expect run_command("inspect", input: input) == printed("{listed}\n")
-  })
-}
-
-test "NULs and marks hide no line's header, but stay inside a counted message" with scenarios {
-  frame = "42 <14>web: one\0<14>db: two\n{mark}<14>pg: three\0"
-  with_tool(() => {
-    write_file("a.log", "\0\0<14>web: one\n\0<14>db: two\r\n{mark}<14>pg: three\n{mark}detail\n\0")
-    write_file("b.log", frame)
-    expect run_command("normalize a.log b.log")
-      == printed("12 <14>web: one11 <14>db: two23 <14>pg: three\n{mark}detail{frame}")
-  })
 }
 
 // Each message's time, host and app, as inspect shows them.

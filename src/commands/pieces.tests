@@ -1,0 +1,79 @@
+// Dividing messages into pieces, and rejoining them.
+import server/scenarios { CommandResult, run_command, write_file }
+import ../counted
+import ../main { Fragment, check_frames_fit, printed, refused, spelled, with_tool }
+
+test "a message over the limit is divided" with scenarios {
+  with_tool(() => {
+    expect run_command("normalize --limit 64", input: "<13>{"a".repeat(70)}\n").stdout
+      == "59 <13>[piece 1/3 e73d7536] {"a".repeat(34)}59 <13>[piece 2/3 e73d7536] {"a".repeat(34)}"
+        + "27 <13>[piece 3/3 e73d7536] aa"
+    expect run_command("normalize --limit 63 lines")
+      == refused("--limit: must be at least 64, to leave room for a piece's marker (see --help)")
+  })
+}
+
+test "the limit is 1024 unless it's given" with scenarios {
+  fitting = "<13>" + "a".repeat(1015)
+  with_tool(() => {
+    expect run_command("normalize", input: fitting) == printed("1019 {fitting}")
+    expect run_command("normalize", input: fitting + "a").stdout.contains("[piece 2/2 ")
+  })
+}
+
+test "counted messages fit the limit, and come back as they were sent" (
+  texts: [List<Fragment>],
+  extra: u8,
+) with scenarios {
+  limit = 64 + Int(extra)
+  input = (texts + [[], []]).flat_map(text => counted.frame("<11>{spelled(text)}"))
+
+  with_tool(() => {
+    sent = run_command("normalize --limit {limit}", input: input)
+    expect sent.exit_code == 0 and sent.stderr.is_empty()
+    check_frames_fit(sent.stdout, limit)
+    expect run_command("rejoin", input: sent.stdout) == printed(input.utf8_lossy())
+  })
+}
+
+test "rejoining gives what normalizing without a limit would" with scenarios {
+  trace = "<11>Jan  6 07:14:29 web app: boom\n" + "\tat größe.€(😀.java:1)\n".repeat(30)
+  with_tool(() => {
+    whole = run_command("normalize --limit 100000 lines - counts", input: trace)
+    divided = run_command("normalize --limit 80 lines - counts", input: trace)
+    expect divided.stdout.contains("[piece 10/")
+    expect run_command("rejoin", input: divided.stdout) == whole
+  })
+}
+
+test "pieces are rejoined across files, and a missing one is reported" with scenarios {
+  with_tool(() => {
+    write_file("one", "26 <13>[piece 1/2 4d0a3204] a")
+    write_file("two", "26 <13>[piece 2/2 4d0a3204] b")
+    expect run_command("rejoin one two") == printed("6 <13>ab")
+    expect run_command("rejoin two") == CommandResult {
+      exit_code: 1,
+      stdout: "26 <13>[piece 2/2 4d0a3204] b",
+      stderr: "logframe: message 4d0a3204 has only 1 of its 2 pieces, so it was left in pieces\n",
+    }
+
+    expect run_command("rejoin lines").exit_code == 1
+  })
+}
+
+test "pieces that are normalized again aren't taken for continuation lines" with scenarios {
+  with_tool(() => {
+    once = run_command("normalize --limit 64 lines -", input: "no header ".repeat(10)).stdout
+    twice = run_command("normalize", input: once).stdout
+    expect run_command("rejoin", input: twice) == printed(once)
+  })
+}
+
+test "no line is attached to a counted piece, or across one" with scenarios {
+  piece = "<11>a: [piece 1/2 00000000] x"
+  input = ["<11>a: boom", piece, "\tat b", "<11>a: \tat c"].flat_map(line => counted.frame(line))
+  with_tool(() => {
+    expect run_command("rejoin", input: run_command("normalize", input: input).stdout).stdout.bytes
+      == input
+  })
+}

@@ -1,7 +1,6 @@
 // These tests run the real main on a simulated machine. So do those in commands/, which has a file
 // for each topic, and shares the helpers here.
 import server/scenarios { CommandResult, check_all_or_nothing, read_file, run_command, write_file }
-import ./counted
 
 pub fn with_tool(scene: fn()) {
   files = [("lines", "<13>a\r\n<13>b"), ("counts", "11 <13>c\n<13>d5 <13>e")]
@@ -32,15 +31,6 @@ pub table Fragment | text: Str {
 }
 
 pub fn spelled(text: [Fragment]) -> Text { text.map(fragment => fragment.text).join("") }
-
-pub fn check_frames_fit(stream: [u8], limit: Int) {
-  var rest = stream
-  while not rest.is_empty() {
-    :whole(_, after) = counted.read_frame(rest) else panic("the output is counted")
-    expect rest.size - after.size <= limit
-    rest = after
-  }
-}
 
 test "either framing becomes a counted stream" with scenarios {
   with_tool(() => {

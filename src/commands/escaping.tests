@@ -1,7 +1,6 @@
 // Escaping newlines, and restoring them.
 import server/scenarios { CommandResult, read_file, run_command, write_file }
-import ../counted
-import ../main { Fragment, as_frames, check_frames_fit, printed, spelled, with_tool }
+import ../main { as_frames, printed, with_tool }
 
 const declined = "<11>app: payment was declined\n\tat Shop.pay\n\tat Shop.checkout"
 const declined_start = "59 <11>app: [piece 1/2 b6f84ed4] payment was declined#012\tat S"
@@ -98,57 +97,26 @@ test "a #012 that a sender wrote doesn't come back as a newline" with scenarios 
   })
 }
 
-test "an escaped LF doesn't spoil the header before it" with scenarios {
-  (first, second) = each(
-    ("<11>1 2027-01-06T07:14:29Z web app 7 - -", "\tat x"),
-    ("<11>Jan  6 07:14:29 app:", "ValueError: bad card"),
-  )
-
-  input = "{first}\n{second}\n"
-  with_tool(() => {
-    sent = run_command("normalize --escape-newlines", input: input).stdout
-    expect senders_shown(sent) == senders_shown(input)
-  })
-}
-
 test "messages whose header an LF touches come back exactly, and their pieces keep it"
     with scenarios {
   (web, db) = ("<11>1 2027-01-06T07:14:29Z web app 7 - -", "<14>1 2027-01-06T07:14:29Z db pg - - ")
-  input = as_frames([
+  messages: List<Text> = [
     "{web}\n\tat x",
     "{web} \n\tat x",
     "{web} #012\tat x",
     "<11>Jan  6 07:14:29 app:\nValueError: bad card",
     "<11>Jan  6 07:14:29 db pg:\n",
     "{db}[x a=\"b\"]\n{"detail ".repeat(12)}",
-  ])
+  ]
 
+  input = each(as_frames(messages), messages.join("\n") + "\n")
   with_tool(() => {
     expect run_command("normalize --escape-newlines --limit 128 -o sent", input: input)
       == printed("")
-    expect run_command("rejoin --restore-newlines sent") == printed(input)
+    expect run_command("rejoin --restore-newlines sent") == printed(as_frames(messages))
 
     shown = senders_shown(input)
     expect senders_shown(read_file("sent") else panic("it was written")) == shown + [shown[5]]
-  })
-}
-
-test "escaped messages fit the limit, hold no LF, and come back as they were sent" (
-  texts: [List<Fragment>],
-  extra: u8,
-) with scenarios {
-  limit = 64 + Int(extra)
-  input = (texts + [[], []]).flat_map(text => counted.frame("<11>{spelled(text)}"))
-  escaping = "normalize --escape-newlines --limit {limit}"
-  with_tool(() => {
-    sent = run_command(escaping, input: input)
-    expect sent.exit_code == 0 and sent.stderr.is_empty() and not sent.stdout.has('\n')
-    check_frames_fit(sent.stdout, limit)
-    expect run_command("rejoin --restore-newlines", input: sent.stdout)
-      == printed(input.utf8_lossy())
-
-    twice = run_command(escaping, input: sent.stdout).stdout
-    expect run_command("rejoin --restore-newlines", input: twice) == sent
   })
 }
 

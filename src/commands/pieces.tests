@@ -1,7 +1,16 @@
 // Dividing messages into pieces, and rejoining them.
 import server/scenarios { CommandResult, run_command, write_file }
 import ../counted
-import ../main { Fragment, check_frames_fit, printed, refused, spelled, with_tool }
+import ../main { Fragment, printed, refused, spelled, with_tool }
+
+fn check_frames_fit(stream: [u8], limit: Int) {
+  var rest = stream
+  while not rest.is_empty() {
+    :whole(_, after) = counted.read_frame(rest) else panic("the output is counted")
+    expect rest.size - after.size <= limit
+    rest = after
+  }
+}
 
 test "a message over the limit is divided" with scenarios {
   with_tool(() => {
@@ -21,18 +30,23 @@ test "the limit is 1024 unless it's given" with scenarios {
   })
 }
 
-test "counted messages fit the limit, and come back as they were sent" (
+test "messages fit the limit, escaped or not, and come back as they were sent" (
   texts: [List<Fragment>],
   extra: u8,
 ) with scenarios {
-  limit = 64 + Int(extra)
+  (limit, escapes) = (64 + Int(extra), each(false, true))
+  normalize = "normalize --limit {limit}{if escapes { " --escape-newlines" } else { "" }}"
+  rejoin = if escapes { "rejoin --restore-newlines" } else { "rejoin" }
   input = (texts + [[], []]).flat_map(text => counted.frame("<11>{spelled(text)}"))
-
   with_tool(() => {
-    sent = run_command("normalize --limit {limit}", input: input)
+    sent = run_command(normalize, input: input)
     expect sent.exit_code == 0 and sent.stderr.is_empty()
+    if escapes { expect not sent.stdout.has('\n') }
     check_frames_fit(sent.stdout, limit)
-    expect run_command("rejoin", input: sent.stdout) == printed(input.utf8_lossy())
+    expect run_command(rejoin, input: sent.stdout) == printed(input.utf8_lossy())
+
+    twice = run_command(normalize, input: sent.stdout).stdout
+    expect run_command(rejoin, input: twice) == sent
   })
 }
 

@@ -15,6 +15,7 @@ pub fn refused(message: Str) -> CommandResult {
 
 pub const mark = "\u{feff}"
 
+// This doesn't call `counted.frame`, so that a slip there can't change what's expected too.
 pub fn as_frames(messages: [Text]) -> Text { messages.map(one => "{one.size} {one}").join("") }
 
 pub table Fragment | text: Str {

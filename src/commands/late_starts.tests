@@ -1,7 +1,6 @@
 // Captures that start inside a frame.
 import server/scenarios { CommandResult, run_command, start_command }
-import ../counted
-import ../main { Fragment, printed, spelled, with_tool }
+import ../main { Fragment, as_frames, printed, spelled, with_tool }
 
 fn late_start_warning(at: Int) -> Text {
   "logframe: -: the first whole message is at byte {at}, so what came before it was left out\n"
@@ -61,7 +60,7 @@ test "whatever comes before a capture's first frame, I'm asked, and told what's 
   texts: [List<Fragment>; 3],
 ) with scenarios {
   gap = each("", "\n", "\r\n")
-  frames = texts.flat_map(text => concat([counted.frame("<13>{spelled(text)}"), gap]))
+  frames = texts.map(text => as_frames(["<13>{spelled(text)}"]) + gap).join("")
   input = concat([gap, "x", spelled(tail), number.map(n => "{n}") else "", frames])
   start = earliest_frames(input) else panic("it has two frames")
   command = each("normalize", "inspect")

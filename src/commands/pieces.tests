@@ -1,7 +1,7 @@
 // Dividing messages into pieces, and rejoining them.
 import server/scenarios { CommandResult, run_command, write_file }
 import ../counted
-import ../main { Fragment, printed, refused, spelled, with_tool }
+import ../main { Fragment, as_frames, printed, refused, spelled, with_tool }
 
 fn check_frames_fit(stream: [u8], limit: Int) {
   var rest = stream
@@ -37,13 +37,13 @@ test "messages fit the limit, escaped or not, and come back as they were sent" (
   (limit, escapes) = (64 + Int(extra), each(false, true))
   normalize = "normalize --limit {limit}{if escapes { " --escape-newlines" } else { "" }}"
   rejoin = if escapes { "rejoin --restore-newlines" } else { "rejoin" }
-  input = (texts + [[], []]).flat_map(text => counted.frame("<11>{spelled(text)}"))
+  input = as_frames((texts + [[], []]).map(text => "<11>{spelled(text)}"))
   with_tool(() => {
     sent = run_command(normalize, input: input)
     expect sent.exit_code == 0 and sent.stderr.is_empty()
     if escapes { expect not sent.stdout.has('\n') }
     check_frames_fit(sent.stdout, limit)
-    expect run_command(rejoin, input: sent.stdout) == printed(input.utf8_lossy())
+    expect run_command(rejoin, input: sent.stdout) == printed(input)
 
     twice = run_command(normalize, input: sent.stdout).stdout
     expect run_command(rejoin, input: twice) == sent
@@ -85,9 +85,9 @@ test "pieces that are normalized again aren't taken for continuation lines" with
 
 test "no line is attached to a counted piece, or across one" with scenarios {
   piece = "<11>a: [piece 1/2 00000000] x"
-  input = ["<11>a: boom", piece, "\tat b", "<11>a: \tat c"].flat_map(line => counted.frame(line))
+  input = as_frames(["<11>a: boom", piece, "\tat b", "<11>a: \tat c"])
   with_tool(() => {
-    expect run_command("rejoin", input: run_command("normalize", input: input).stdout).stdout.bytes
+    expect run_command("rejoin", input: run_command("normalize", input: input).stdout).stdout
       == input
   })
 }

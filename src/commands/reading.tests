@@ -1,7 +1,6 @@
 // Reading frames and lines, from files and slow pipes, whole or damaged.
 import server/scenarios { CommandResult, run_command, start_command, write_file }
-import ../counted
-import ../main { printed, with_tool }
+import ../main { as_frames, printed, with_tool }
 
 test "damage is reported, and other streams are still read" with scenarios {
   with_tool(() => {
@@ -35,20 +34,20 @@ test "a stream that ends anywhere keeps its whole messages, and says what's left
 }
 
 test "frames that cross the reader's chunks are read whole" with scenarios {
-  input = List.filled_by(40, n => counted.frame("<13>" + "x\n".repeat(n * n * 3))).flatten()
+  input = as_frames(List.filled_by(40, n => "<13>" + "x\n".repeat(n * n * 3)))
   with_tool(() => {
     write_file("long", input)
-    expect run_command("normalize -l 10000 long").stdout.bytes == input
-    expect run_command("normalize -l 10000", input: input).stdout.bytes == input
+    expect run_command("normalize -l 10000 long").stdout == input
+    expect run_command("normalize -l 10000", input: input).stdout == input
   })
 }
 
 test "a stream's last frame is read whole, however little of it is in the last chunk"
     with scenarios {
-  input = counted.frame("<13>" + "x\n".repeat(each(2100, 3000, 7000, 40_000)))
+  input = as_frames(["<13>" + "x\n".repeat(each(2100, 3000, 7000, 40_000))])
   with_tool(() => {
     write_file("long", input)
-    expect run_command("rejoin {each("long", "-")}", input: input) == printed(input.utf8_lossy())
+    expect run_command("rejoin {each("long", "-")}", input: input) == printed(input)
   })
 }
 

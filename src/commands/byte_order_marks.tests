@@ -107,3 +107,10 @@ test "a mark anywhere else is kept, and so is part of one" with scenarios {
     expect run_command("inspect", input: mark.bytes[..2]).stdout.ends_with("| \\xef\\xbb\n")
   })
 }
+
+test "a NUL, a byte-order mark and then a priority don't begin a line" with scenarios {
+  with_tool(() => {
+    expect run_command("normalize", input: "<14>a: one\0{mark}<14>b: two\n<14>c: three\n")
+      == printed("24 <14>a: one\0{mark}<14>b: two12 <14>c: three")
+  })
+}

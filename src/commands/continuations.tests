@@ -10,6 +10,16 @@ test "continuation lines are attached, but never to another stream's message" wi
   })
 }
 
+test "a Python traceback is put together around another sender's message" with scenarios {
+  (web, db) = ("<11>Jan  6 07:14:29 web app: ", "<14>Jan  6 07:14:29 db pg: up")
+  (heading, place) = ("Traceback (most recent call last):", `  File "a.py", line 1`)
+  input = "{web}{heading}\n{db}\n{web}{place}\n{web}KeyError: 'card'\n{web}next\n"
+  with_tool(() => {
+    expect run_command("normalize", input: input)
+      == printed("102 {web}{heading}\n{place}\nKeyError: 'card'29 {db}33 {web}next")
+  })
+}
+
 test "a trace stays whole if its day isn't padded, or its seconds have a fraction" with scenarios {
   (first, last) = ("<11>Jan 6 07:14:29.5 web app: boom", "<11>Jan  6 07:14:33.501 web app: \tat y")
   input = "{first}\n<11>Jan  6 07:14:31.500 web app: \tat x\n{last}\n"

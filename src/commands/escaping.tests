@@ -97,6 +97,17 @@ test "a #012 that a sender wrote doesn't come back as a newline" with scenarios 
   })
 }
 
+test "#text: follows a header that escapes would change, or that seems to have it" with scenarios {
+  input = "27 <11>1 - web app 7 - -\n\tat x18 <11>one\ntwo: three16 <11>app: #text:a"
+  with_tool(() => {
+    expect run_command("normalize --escape-newlines", input: input) == printed(
+      "37 <11>1 - web app 7 - - #text:#012\tat x"
+        + "28 <11> #text:one#012two: three"
+        + "23 <11>app:  #text:#text:a"
+    )
+  })
+}
+
 test "messages whose header an LF touches come back exactly, and their pieces keep it"
     with scenarios {
   (web, db) = ("<11>1 2027-01-06T07:14:29Z web app 7 - -", "<14>1 2027-01-06T07:14:29Z db pg - - ")

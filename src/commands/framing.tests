@@ -37,6 +37,16 @@ test "every stream in doubt is asked about at once, and inspect shows none" with
   })
 }
 
+test "a choice for one stream beats a later one for all" with scenarios {
+  both = "12 <13>a\n<13>b\n"
+  with_tool(() => {
+    write_file("a.log", both)
+    write_file("b.log", both)
+    expect run_command("normalize --framing a.log=counted --framing newline a.log b.log")
+      == printed("{both}8 12 <13>a5 <13>b")
+  })
+}
+
 test "the choice that's advised can be followed, whatever the stream is called" with scenarios {
   name = each("-", "both", "-x", "two words", "it's", "a=b")
   both = "12 <13>f\n<13>g\n"

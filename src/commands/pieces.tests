@@ -22,6 +22,24 @@ test "a message over the limit is divided" with scenarios {
   })
 }
 
+test "each piece repeats the header, and holds whole characters" with scenarios {
+  web = "<11>Jan  6 07:14:29 web app: "
+  with_tool(() => {
+    expect run_command("normalize --limit 72", input: "{web}prix: {"€".repeat(13)}\n") == printed(
+      "65 {web}[piece 1/3 dfc89d2a] prix: €€€"
+        + "65 {web}[piece 2/3 dfc89d2a] €€€€€"
+        + "65 {web}[piece 3/3 dfc89d2a] €€€€€"
+    )
+  })
+}
+
+test "a message that quotes a marker is wrapped in a piece" with scenarios {
+  with_tool(() => {
+    expect run_command("normalize", input: "<13>app: saw [piece 1/2 00000000] x\n")
+      == printed("56 <13>app: [piece 1/1 550e18f2] saw [piece 1/2 00000000] x")
+  })
+}
+
 test "the limit is 1024 unless it's given" with scenarios {
   fitting = "<13>" + "a".repeat(1015)
   with_tool(() => {
@@ -72,6 +90,20 @@ test "pieces are rejoined across files, and a missing one is reported" with scen
     }
 
     expect run_command("rejoin lines").exit_code == 1
+  })
+}
+
+test "pieces that fail their checksum are passed on when the last one arrives" with scenarios {
+  (first, last) =
+    ("35 <13>app: [piece 1/2 70a88dfc] paid ", "34 <13>app: [piece 2/2 70a88dfc] 9000")
+  with_tool(() => {
+    write_file("a", "{first}10 <14>db: up")
+    write_file("b", last)
+    expect run_command("rejoin a b") == CommandResult {
+      exit_code: 1,
+      stdout: "10 <14>db: up{first}{last}",
+      stderr: "logframe: message 70a88dfc doesn't match its checksum, so it was left in pieces\n",
+    }
   })
 }
 

@@ -19,6 +19,19 @@ test "damage is reported, and other streams are still read" with scenarios {
   })
 }
 
+test "a file that's cut short is named, and the lines after it are still read" with scenarios {
+  with_tool(() => {
+    write_file("a.log", "10 <14>db: up40 <14>db: cut")
+    write_file("b.log", "<14>web: ok\n")
+    expect run_command("normalize a.log b.log") == CommandResult {
+      exit_code: 1,
+      stdout: "10 <14>db: up11 <14>web: ok",
+      stderr: "logframe: a.log: the stream ends inside the message at byte 13, so that one was "
+        + "left out\n",
+    }
+  })
+}
+
 test "a stream that ends anywhere keeps its whole messages, and says what's left out"
     with scenarios {
   (first, second) = ("10 <13>a\n\tb\nc", "12 <13>d\n5 <13>")

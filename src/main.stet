@@ -10,12 +10,10 @@ import ./listing
 import ./newlines
 import ./pieces
 import ./rejoin { Rejoiner }
+import ./report { Misuse, exit_damaged, exit_failed, exit_undecided, warn }
 import ./rules { Rules, Tally }
 import ./streams
-
-const exit_damaged = u8(1)
-const exit_failed = u8(2)
-const exit_undecided = u8(3)
+import ./vetting
 
 // Rewrites syslog streams as one counted stream, for a receiver with a strict size limit.
 // To send each message as one line, use normalize --escape-newlines and rejoin --restore-newlines.
@@ -61,68 +59,17 @@ Normalize is cli.Cli {
   rules as "--rules FILE"
 }
 
-// A command line that can't be obeyed.
-type Misuse { message: Text }
-
 // A stream fits both framings, and the user has been asked to choose.
 type Undecided {}
 
-fn inputs_of(files: [cli.FileOrDash]) -> List<Input> {
-  if files.is_empty() { return [Input("-", none)] }
-  if files.count(file => file.path() is none) > 1 {
-    fail Misuse { message: "standard input can only be read once" }
-  }
-
-  inputs = files.map(file => Input(file.text(), file.path()))
-  for at, input in inputs { refuse_shared_pipe(input, inputs[..at]) }
-  inputs
-}
-
-// Two inputs that read one pipe would each get some of its bytes.
-fn refuse_shared_pipe(input: Input, others: [Input]) {
-  if input.stat is some(stat)
-      and stat.kind is :pipe | :socket
-      and others.first_where(other => other.is_same_file(stat)) is some(earlier) {
-    fail Misuse {
-      message: "{earlier.name} and {input.name} are one pipe, which can only be read once",
-    }
-  }
-}
-
-fn output_path(out: cli.FileOrDash?, inputs: [Input]) -> Path? {
-  path = out?.path()
-  if path is some(named) { refuse_replacing(named, inputs) } else { refuse_reading_back(inputs) }
-  path
-}
-
-// Other inputs end where they did before anything was written, so they may be standard output too.
-fn refuse_reading_back(inputs: [Input]) {
-  refuse_replacing("/dev/stdout", inputs.filter(input => not input.has_fixed_end()))
-}
-
-// Replacing an input would destroy whatever couldn't be read from it. A terminal or a socket isn't
-// replaced, and may be both.
-fn refuse_replacing(out: Path, inputs: [Input]) {
-  if io.stat(out) is some(stat)
-      and stat.kind is not :char_device | :socket
-      and inputs.first_where(input => input.is_same_file(stat)) is some(input) {
-    fail Misuse { message: "{input.name} is both an input and the output" }
-  }
-}
-
 fn read_rules(option: cli.File?, inputs: [Input], out: Path?) -> Rules {
   file = option else return Rules()
-  input = Input(file.text(), file.path())
-  refuse_shared_pipe(input, inputs)
-  if out is some(path) { refuse_replacing(path, [input]) }
-
+  input = vetting.rules_input(file, inputs, out)
   contents = io.read(file.path())
   Rules.read(contents) catch bad {
     fail Misuse { message: "{input.name}: line {bad.line_number}: {bad.problem}" }
   }
 }
-
-fn warn(message: Str) { Log.line("logframe: {system.unquoted_line(message)}") }
 
 // An input whose framing is settled.
 type Stream { queued: Queued, framing: Framing }
@@ -221,8 +168,8 @@ fn normalize(options: Normalize) -> u8 {
   claim if succeeds and streams.each_frame returned some(_) { result == exit_damaged }
   claim if succeeds and streams.skip_partial_frame returned some(_) { result == exit_damaged }
 
-  inputs = inputs_of(options.files)
-  out = output_path(options.out, inputs)
+  inputs = vetting.stream_inputs(options.files)
+  out = vetting.output_path(options.out, inputs)
   rules = read_rules(options.rules, inputs, out)
   var settled = settle_framings(inputs, options.framing)
   var exit_code = u8(0)
@@ -269,8 +216,8 @@ fn frames_of(message: [u8], options: Normalize) -> List<List<u8>> {
 fn rejoin_pieces(options: Rejoin) -> u8 {
   claim if succeeds and streams.each_frame returned some(_) { result == exit_damaged }
 
-  inputs = inputs_of(options.files)
-  out = output_path(options.out, inputs)
+  inputs = vetting.stream_inputs(options.files)
+  out = vetting.output_path(options.out, inputs)
 
   // Each file's end is fixed before anything is written, since one of them may be the output.
   var queue = inputs.map(input => Queued(input.open())), exit_code = u8(0)
@@ -314,8 +261,8 @@ fn inspect(options: Inspect) -> u8 {
   claim before io.with_stdout(_) { settle_framings returned _ }
   claim never uses Stdout except [io.with_stdout]
 
-  inputs = inputs_of(options.files)
-  refuse_reading_back(inputs)
+  inputs = vetting.stream_inputs(options.files)
+  vetting.refuse_reading_back(inputs)
   rules = read_rules(options.rules, inputs, out: none)
   var settled = settle_framings(inputs, options.framing)
   var exit_code = u8(0), tally = Tally(rules)

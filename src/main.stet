@@ -12,7 +12,7 @@ import ./pieces
 import ./rejoin { Rejoiner }
 import ./report { Misuse, exit_damaged, exit_failed, exit_undecided, warn }
 import ./rules { Rules, Tally }
-import ./streams
+import ./streams { Stream }
 import ./vetting
 
 // Rewrites syslog streams as one counted stream, for a receiver with a strict size limit.
@@ -71,27 +71,6 @@ fn read_rules(option: cli.File?, inputs: [Input], out: Path?) -> Rules {
   }
 }
 
-// An input whose framing is settled.
-type Stream { queued: Queued, framing: Framing }
-
-// Passes each message to `handle`, and reports any damage.
-fn Stream.each_message<E>(
-  edit self,
-  rules: Rules,
-  edit tally: Tally,
-  edit exit_code: u8,
-  handle: fn([u8]) fails E,
-) {
-  var source = @queued.resume()
-  streams.skip_mark(edit source)
-  if @framing is :counted {
-    report_damage(@queued.input.name, streams.skip_partial_frame(edit source), edit exit_code)
-  }
-
-  damage = streams.each_message(edit source, @framing, rules, edit tally, handle)
-  report_damage(@queued.input.name, damage, edit exit_code)
-}
-
 // The option takes any text, since a choice for standard input begins with a dash: `-=counted`.
 fn read_choice(value: cli.AnyText, inputs: [Input]) -> Choice {
   choice = Choice.read(value.text()) else fail Misuse {
@@ -117,7 +96,7 @@ fn settle_framings(inputs: [Input], values: [cli.AnyText]) -> List<Stream> {
     var source = input.open()
     kind =
       framing.chosen(choices, input.name) else detect_or_ask(input.name, edit source) else continue
-    settled.push(Stream { queued: Queued(source), framing: kind })
+    settled.push(Stream(source, kind))
   }
 
   if settled.size < inputs.size { fail Undecided {} }
@@ -150,12 +129,6 @@ fn advice(name: Str, kind: Framing) -> Text {
 
   escaped = bytes.map(byte => "\\{Int(byte).to_radix(8, 3)}").join("")
   "--framing \"$(printf '{escaped}={kind.name}')\""
-}
-
-fn report_damage(name: Str, damage: streams.Damage?, edit exit_code: u8) {
-  found = damage else return
-  warn("{name}: {found.text()}")
-  exit_code = exit_damaged
 }
 
 fn normalize(options: Normalize) -> u8 {
@@ -240,18 +213,13 @@ fn write_rejoined(
   for edit queued in queue {
     invariant if streams.each_frame returned some(_) { exit_code == exit_damaged }
 
-    var source = queued.resume()
-    streams.skip_mark(edit source)
-    damage = streams.each_frame(edit source, message => {
-      rejoiner.add(message, whole => add(counted.frame(whole)))
+    streams.each_arrival(edit queued, edit exit_code, arrival => {
+      rejoiner.add(arrival, whole => add(counted.frame(whole)))
     })
-
-    report_damage(queued.input.name, damage, edit exit_code)
   }
 
   for problem in rejoiner.finish(piece => add(counted.frame(piece))) {
-    warn("{problem}, so it was left in pieces")
-    exit_code = exit_damaged
+    report.damage("{problem}, so it was left in pieces", edit exit_code)
   }
 
   exit_code
@@ -268,7 +236,7 @@ fn inspect(options: Inspect) -> u8 {
   var exit_code = u8(0), tally = Tally(rules)
   io.with_stdout(add => {
     for edit stream in settled {
-      add("== {listing.printable(stream.queued.input.name)}: {stream.framing.name} framing\n")
+      add("== {listing.printable(stream.name())}: {stream.framing.name} framing\n")
       stream.each_message(rules, edit tally, edit exit_code, message => add(listing.entry(message)))
     }
 

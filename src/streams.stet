@@ -3,8 +3,9 @@ import ./counted
 import ./framing { Evidence, Framing, opening_size }
 import ./gather { Gatherer }
 import ./header
-import ./inputs { Source }
+import ./inputs { Queued, Source }
 import ./pieces
+import ./report
 import ./rules { Rules, Tally }
 
 const byte_order_mark = "\u{feff}"
@@ -14,55 +15,65 @@ const lf_or_nul = ascii_set("\n\0")
 // Why part of a counted stream can't be read. Each case holds its frame's offset in bytes.
 pub type Damage = late_start(Int) | cut_short(Int) | no_count(Int)
 
-pub fn Damage.text(self) -> Text {
-  match self {
+fn Damage.report(self, name: Str, edit exit_code: u8) {
+  text = match self {
     :late_start(at) =>
       "the first whole message is at byte {at}, so what came before it was left out"
     :cut_short(at) => "the stream ends inside the message at byte {at}, so that one was left out"
     :no_count(at) => "expected a count at byte {at}, so the rest of the stream was left out"
   }
+
+  report.damage("{name}: {text}", edit exit_code)
 }
 
-// The size of the byte-order mark that an unread stream begins with, or 0 if it has none.
-pub fn mark_size(edit source: Source) -> Size {
-  for at, byte in byte_order_mark.bytes {
-    if source.fill(at + 1) <= at or source.buffered()[at] != byte { return 0 }
+// An input whose framing is settled, and that's waiting for its turn.
+pub type Stream { queued: Queued, pub readonly framing: Framing }
+
+pub fn Stream.new(take source: Source, framing: Framing) -> Stream {
+  Stream { queued: Queued(source), framing }
+}
+
+pub fn Stream.name(self) -> Str { @queued.input.name }
+
+// Passes each message to `handle`, with its continuation lines attached, and reports any damage.
+pub fn Stream.each_message<E>(
+  edit self,
+  rules: Rules,
+  edit tally: Tally,
+  edit exit_code: u8,
+  handle: fn([u8]) fails E,
+) {
+  kind = @framing
+  take_turn(edit @queued, may_start_late: kind is :counted, edit exit_code, (edit source) => {
+    gather_messages(edit source, kind, rules, edit tally, handle)
+  })
+}
+
+// Passes each counted message or piece to `handle` just as it arrived, and reports any damage.
+pub fn each_arrival<E>(edit queued: Queued, edit exit_code: u8, handle: fn([u8]) fails E) {
+  take_turn(edit queued, may_start_late: false, edit exit_code, (edit source) => {
+    each_frame(edit source, handle)
+  })
+}
+
+// Resumes an input, skips to its first message, and has `read` go on from there until the stream
+// ends or is damaged. Whatever is left out, at either end, is reported.
+fn take_turn<E>(
+  edit queued: Queued,
+  may_start_late: Bool,
+  edit exit_code: u8,
+  read: fn(edit Source) -> Damage? fails E,
+) {
+  var source = queued.resume()
+  source.skip(mark_size(edit source))
+  if may_start_late and skip_partial_frame(edit source) is some(damage) {
+    damage.report(queued.input.name, edit exit_code)
   }
 
-  byte_order_mark.size
+  if read(edit source) is some(damage) { damage.report(queued.input.name, edit exit_code) }
 }
 
-pub fn skip_mark(edit source: Source) { source.skip(mark_size(edit source)) }
-
-// Waits for a stream's opening, which is `start` bytes ahead, and leaves it all to be read.
-pub fn examine(edit source: Source, start: Size) -> Evidence {
-  end = start + opening_size
-  is_all = source.fill(end + 1) <= end
-  framing.examine(source.buffered().first_items(end)[start..], is_all)
-}
-
-// If a counted stream starts inside a frame, skips to the first whole one.
-pub fn skip_partial_frame(edit source: Source) -> Damage? {
-  // A slow pipe that starts cleanly isn't kept waiting for the rest of its opening.
-  while not framing.starts_cleanly(source.buffered()) {
-    if source.buffered().size > opening_size or not read_more(edit source) {
-      source.skip(try examine(edit source, start: 0).late_start)
-      return :late_start(source.position())
-    }
-  }
-
-  none
-}
-
-// Waits for just a byte, since a pipe may go quiet. Returns false at the end of the stream.
-fn read_more(edit source: Source) -> Bool {
-  available = source.buffered().size
-  source.fill(available + 1) > available
-}
-
-// Passes each message to `handle`, with its continuation lines attached, until the stream ends or
-// is damaged.
-pub fn each_message<E>(
+fn gather_messages<E>(
   edit source: Source,
   framing: Framing,
   rules: Rules,
@@ -88,6 +99,41 @@ pub fn each_message<E>(
 
   gatherer.finish(handle)
   damage
+}
+
+// The size of the byte-order mark that an unread stream begins with, or 0 if it has none.
+pub fn mark_size(edit source: Source) -> Size {
+  for at, byte in byte_order_mark.bytes {
+    if source.fill(at + 1) <= at or source.buffered()[at] != byte { return 0 }
+  }
+
+  byte_order_mark.size
+}
+
+// Waits for a stream's opening, which is `start` bytes ahead, and leaves it all to be read.
+pub fn examine(edit source: Source, start: Size) -> Evidence {
+  end = start + opening_size
+  is_all = source.fill(end + 1) <= end
+  framing.examine(source.buffered().first_items(end)[start..], is_all)
+}
+
+// If a counted stream starts inside a frame, skips to the first whole one.
+pub fn skip_partial_frame(edit source: Source) -> Damage? {
+  // A slow pipe that starts cleanly isn't kept waiting for the rest of its opening.
+  while not framing.starts_cleanly(source.buffered()) {
+    if source.buffered().size > opening_size or not read_more(edit source) {
+      source.skip(try examine(edit source, start: 0).late_start)
+      return :late_start(source.position())
+    }
+  }
+
+  none
+}
+
+// Waits for just a byte, since a pipe may go quiet. Returns false at the end of the stream.
+fn read_more(edit source: Source) -> Bool {
+  available = source.buffered().size
+  source.fill(available + 1) > available
 }
 
 fn each_line<E>(edit source: Source, handle: fn([u8]) fails E) {

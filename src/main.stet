@@ -1,14 +1,12 @@
-// The command line, the files and the exit codes.
+// The command line, and the three commands.
 import cli
 import io
-import shlex
-import system
 import ./counted
-import ./framing { Choice, Framing }
-import ./inputs { Input, Queued, Source }
+import ./inputs { Input, Queued }
 import ./listing
 import ./newlines
 import ./pieces
+import ./question { Undecided }
 import ./rejoin { Rejoiner }
 import ./report { Misuse, exit_damaged, exit_failed, exit_undecided, warn }
 import ./rules { Rules, Tally }
@@ -59,81 +57,9 @@ Normalize is cli.Cli {
   rules as "--rules FILE"
 }
 
-// A stream fits both framings, and the user has been asked to choose.
-type Undecided {}
-
-fn read_rules(option: cli.File?, inputs: [Input], out: Path?) -> Rules {
-  file = option else return Rules()
-  input = vetting.rules_input(file, inputs, out)
-  contents = io.read(file.path())
-  Rules.read(contents) catch bad {
-    fail Misuse { message: "{input.name}: line {bad.line_number}: {bad.problem}" }
-  }
-}
-
-// The option takes any text, since a choice for standard input begins with a dash: `-=counted`.
-fn read_choice(value: cli.AnyText, inputs: [Input]) -> Choice {
-  choice = Choice.read(value.text()) else fail Misuse {
-    message: "--framing must be counted, newline, FILE=counted or FILE=newline (see --help)",
-  }
-
-  if choice.file is some(file) and not inputs.any(input => input.name == file) {
-    fail Misuse { message: "--framing names {file}, which isn't one of the inputs" }
-  }
-
-  choice
-}
-
-// Settles every input's framing first, so that nothing is written while a choice is open.
-fn settle_framings(inputs: [Input], values: [cli.AnyText]) -> List<Stream> {
-  claim if succeeds { detect_or_ask never returned none }
-
-  choices = values.map(value => read_choice(value, inputs))
-  var settled = List<Stream>()
-  for at, input in inputs {
-    invariant if detect_or_ask returned none { settled.size < at }
-
-    var source = input.open()
-    kind =
-      framing.chosen(choices, input.name) else detect_or_ask(input.name, edit source) else continue
-    settled.push(Stream(source, kind))
-  }
-
-  if settled.size < inputs.size { fail Undecided {} }
-  settled
-}
-
-fn detect_or_ask(name: Str, edit source: Source) -> Framing? {
-  // It follows the verdict, and never both asks and answers.
-  claim if succeeds {
-    last framing.Evidence.verdict returned found and result == found
-  }
-
-  claim if succeeds and warn called { result is none }
-
-  start = streams.mark_size(edit source)
-  evidence = streams.examine(edit source, start)
-  if evidence.verdict() is some(detected) { return detected }
-
-  warn("{name} fits both framings: its opening is {evidence.readings(start)}")
-  warn("choose with {advice(name, :counted)} or {advice(name, :newline)}")
-  none
-}
-
-// The option that chooses a stream's framing, spelled so that it can be pasted into a shell.
-fn advice(name: Str, kind: Framing) -> Text {
-  bytes = system.raw_name_bytes(name)
-  if listing.printable(bytes) == name and not name.has('\t') {
-    return "--framing {shlex.quote(name)}={kind.name}"
-  }
-
-  escaped = bytes.map(byte => "\\{Int(byte).to_radix(8, 3)}").join("")
-  "--framing \"$(printf '{escaped}={kind.name}')\""
-}
-
 fn normalize(options: Normalize) -> u8 {
   // Nothing is written until every stream's framing is settled.
-  claim before io.save_or_print(_, _) { settle_framings returned _ }
+  claim before io.save_or_print(_, _) { question.settle_framings returned _ }
   claim never uses files except [files.read, io.save_or_print]
   claim never uses Stdout except [io.save_or_print]
 
@@ -144,7 +70,7 @@ fn normalize(options: Normalize) -> u8 {
   inputs = vetting.stream_inputs(options.files)
   out = vetting.output_path(options.out, inputs)
   rules = read_rules(options.rules, inputs, out)
-  var settled = settle_framings(inputs, options.framing)
+  var settled = question.settle_framings(inputs, options.framing)
   var exit_code = u8(0)
   io.save_or_print(out, add => exit_code = write_frames(edit settled, rules, options, add))
   exit_code
@@ -226,13 +152,13 @@ fn write_rejoined(
 }
 
 fn inspect(options: Inspect) -> u8 {
-  claim before io.with_stdout(_) { settle_framings returned _ }
+  claim before io.with_stdout(_) { question.settle_framings returned _ }
   claim never uses Stdout except [io.with_stdout]
 
   inputs = vetting.stream_inputs(options.files)
   vetting.refuse_reading_back(inputs)
   rules = read_rules(options.rules, inputs, out: none)
-  var settled = settle_framings(inputs, options.framing)
+  var settled = question.settle_framings(inputs, options.framing)
   var exit_code = u8(0), tally = Tally(rules)
   io.with_stdout(add => {
     for edit stream in settled {
@@ -246,6 +172,15 @@ fn inspect(options: Inspect) -> u8 {
   })
 
   exit_code
+}
+
+fn read_rules(option: cli.File?, inputs: [Input], out: Path?) -> Rules {
+  file = option else return Rules()
+  input = vetting.rules_input(file, inputs, out)
+  contents = io.read(file.path())
+  Rules.read(contents) catch bad {
+    fail Misuse { message: "{input.name}: line {bad.line_number}: {bad.problem}" }
+  }
 }
 
 fn run(command: Command) -> u8 {

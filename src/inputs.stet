@@ -1,7 +1,16 @@
 // The files and pipes that a command reads. Every stream is read through here, so every command
 // notices a file that's replaced or overwritten.
+//
+// All streams are opened before anything is written, and then each has its turn:
+//
+// 1. When the command starts, each name becomes an `Input`, and its file is fingerprinted.
+// 2. Opening that gives a `Source`, whose first bytes can be examined to settle its framing. The
+//    file has to fit its first fingerprint. It gets a second, which fixes how much of it is read.
+// 3. The source is `Queued` while the streams before it are read. For the commands that attach
+//    lines, a `streams.Stream` keeps its framing with it.
+// 4. At its turn it's resumed as a `Source`, and has to fit its fingerprint after every read.
 import io
-import ./bookmark { Bookmark, checked_size }
+import ./fingerprint { Fingerprint, checked_size }
 
 // A stream or a rules file that was named on the command line. Standard input has no path. Inputs
 // are compared by `stat`, since one file has many names.
@@ -9,21 +18,23 @@ pub type Input {
   pub readonly name: Text,
   path: Path?,
   pub readonly stat: io.Stat?,
-  bookmark: Bookmark?,
+  at_start: Fingerprint? = none,
 }
 
 fn stdin_path() -> Path { "/dev/stdin" }
 
-// Bookmarks a file at once, since it may be rotated while the command waits for a pipe.
+// Fingerprints a file at once, since it may be rotated while the command waits for a pipe.
 pub fn Input.new(name: Str, path: Path?) -> Input {
   place = path else stdin_path()
   stat = io.stat(place)
-  input = Input { name, path, stat, bookmark: none }
+  input = Input { name, path, stat }
   if not (stat is some(found) and found.kind is :file and found.size > 0) { return input }
 
   // If the file can't be opened, that's reported once it's needed.
   file = io.open(place) catch io.Error { reason: :denied, .. } { return input }
-  Source.of(input, file).input
+  var reader = file.reader()
+  at_start = input.take_fingerprint(edit reader)
+  Input { ..input, at_start }
 }
 
 pub fn Input.is_same_file(self, other: io.Stat) -> Bool {
@@ -41,30 +52,53 @@ pub fn Input.has_fixed_end(self) -> Bool {
 pub fn Input.open(self) -> Source {
   opened = if @path is some(path) { some(io.open(path)) } else { io.open_stdin() }
   file = take opened else {
-    // If standard input is a file that can only be read in order, it's opened again for the checks.
-    watched = if @bookmark is none { none } else { some(io.open(stdin_path())) }
-    return Source { input: self, reader: io.stdin(), file: watched }
+    backing: Backing = if @at_start is none {
+      :stdin
+    } else {
+      :watched_stdin(io.open(stdin_path()))
+    }
+
+    return Source { input: self, reader: io.stdin(), backing }
   }
 
-  source = Source.of(self, file)
+  var reader = file.reader()
+  at_opening = @take_fingerprint(edit reader)
 
-  // The old bookmark is checked after the new one is taken, so no change can slip between them.
-  source.check(@bookmark)
-  source
+  // The old fingerprint is checked after the new one is taken, so no change can slip between them.
+  @check(file, @at_start)
+  Source { input: self, reader, backing: :opened(file, at_opening) }
 }
 
-// An input that's open, and is read in order. Its bookmark is a new one, from `Input.open`.
-pub type Source { input: Input, reader: io.Reader, file: io.File? = none }
-
-fn Source.of(input: Input, take file: io.File) -> Source {
-  var source = Source { input: Input { ..input, bookmark: none }, reader: file.reader(), file }
-  if source.reader.size() is some(size) {
-    _ = source.fill(checked_size)
-    source.input.bookmark = Bookmark.of(size, source.buffered())
-  }
-
-  source
+// Takes a new reader, and leaves it all to be read. Only a file that knows its size has one.
+fn Input.take_fingerprint(self, edit reader: io.Reader) -> Fingerprint? {
+  size = try reader.size()
+  _ = reader.fill(checked_size) catch e { fail @explained(e) }
+  Fingerprint.of(size, reader.buffered())
 }
+
+fn Input.check(self, file: io.File, fingerprint: Fingerprint?) {
+  if fingerprint is some(earlier) and not earlier.fits(file) { fail @changed() }
+}
+
+// A Reader fails with `busy` when its file has become shorter.
+fn Input.explained(self, error: io.Error) -> io.Error {
+  if error.reason is :busy { @changed() } else { error }
+}
+
+fn Input.changed(self) -> io.Error { io.Error { path: @name, reason: :changed } }
+
+// An input that's open, and is read in order.
+pub type Source { input: Input, reader: io.Reader, backing: Backing }
+
+// Where a source's reader gets its bytes, which decides how they're checked.
+type Backing =
+  // From this file or pipe, which has to stay open while they're read.
+  | opened(file: io.File, at_opening: Fingerprint?)
+  // From a standard input that's a file, but can only be read in order. So it's checked through a
+  // second handle, against the fingerprint from the command's start.
+  | watched_stdin(second_handle: io.File)
+  // From any other standard input, such as a pipe, which can't be checked.
+  | stdin
 
 // Reads until this many bytes are buffered or the input ends, and returns how many are. A file is
 // checked after each read, so the bytes of one that has changed are never used.
@@ -76,43 +110,48 @@ pub inline fn Source.fill(edit self, size: Int) -> Int {
 fn Source.read(edit self, size: Int) {
   had = @buffered().size
   has = @reader.fill(size) catch e {
-    // This is how a Reader says that its file has become shorter.
-    fail if e.reason is :busy and @file is not none { @changed() } else { e }
+    fail if @backing is :stdin { e } else { @input.explained(e) }
   }
 
   // Once a file has been read to its fixed end, nothing that happens to it matters.
-  if has > had or @reader.size() is none { @check(@input.bookmark) }
+  if has == had and @reader.size() is not none { return }
+
+  match @backing {
+    :opened(file, at_opening) => @input.check(file, at_opening)
+    :watched_stdin(second_handle) => @input.check(second_handle, @input.at_start)
+    :stdin => {}
+  }
 }
 
 pub inline fn Source.buffered(self) -> [u8] { @reader.buffered() }
 pub inline fn Source.skip(edit self, size: Int) { @reader.skip(size) }
 pub fn Source.position(self) -> Int { @reader.position() }
 
-fn Source.check(self, bookmark: Bookmark?) {
-  if bookmark is some(earlier) and @file is some(file) and not earlier.fits(file) {
-    fail @changed()
-  }
-}
+// An input that's waiting for its turn. Once it has had that, it has no `wait`.
+pub type Queued { pub readonly input: Input, wait: Wait? }
 
-fn Source.changed(self) -> io.Error { io.Error { path: @input.name, reason: :changed } }
-
-// An input that's waiting for its turn. A named file isn't held open, since there may be more of
-// them than the system lets one program open.
-pub type Queued { pub readonly input: Input, held: Source? }
+// A named file isn't held open, since there may be more of them than the system lets one program
+// open. Anything else is, since it couldn't be read from its start again.
+type Wait = closed(path: Path, at_opening: Fingerprint) | held(Source)
 
 // Takes a source that nothing has been skipped in.
 pub fn Queued.new(take source: Source) -> Queued {
-  can_reopen = source.input.path is not none and source.input.bookmark is not none
-  Queued { input: source.input, held: if can_reopen { none } else { some(source) } }
+  if source.input.path is some(path) and source.backing is :opened(_, some(at_opening)) {
+    return Queued { input: source.input, wait: :closed(path, at_opening) }
+  }
+
+  Queued { input: source.input, wait: :held(source) }
 }
 
 // What has been added to a file since it was first opened isn't read.
 pub fn Queued.resume(edit self) -> Source {
-  if @held.take() is some(source) { return source }
-
-  (some(path), some(bookmark)) = (@input.path, @input.bookmark) else panic("a pipe is read once")
-  file = io.open(path)
-  source = Source { input: @input, reader: file.reader(max_bytes: bookmark.size), file }
-  source.check(bookmark)
-  source
+  match take (@wait.take() else panic("an input has only one turn")) {
+    :held(source) => source
+    :closed(path, at_opening) => {
+      file = io.open(path)
+      reader = file.reader(max_bytes: at_opening.size)
+      @input.check(file, at_opening)
+      Source { input: @input, reader, backing: :opened(file, at_opening) }
+    }
+  }
 }

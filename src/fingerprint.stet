@@ -8,18 +8,18 @@ import ./framing { opening_size }
 pub const checked_size = opening_size + "\u{feff}".size
 
 // The checksum is of the file's first `checked_size` bytes, or all of them if it's shorter.
-pub type Bookmark { pub readonly size: Size, checksum: u32 }
+pub type Fingerprint { pub readonly size: Size, checksum: u32 }
 
 // Takes a file's size, and its first bytes. Returns none if it's made up as it's read, as those in
 // /proc are, since then it doesn't have the size that it gives.
-pub fn Bookmark.of(size: Size, start: [u8]) -> Bookmark? {
+pub fn Fingerprint.of(size: Size, start: [u8]) -> Fingerprint? {
   checked = start.first_items(checked_size)
   if checked.size != min(size, checked_size) { return none }
-  Bookmark { size, checksum: crc.crc32(0, checked) }
+  Fingerprint { size, checksum: crc.crc32(0, checked) }
 }
 
 // Whether a file is no shorter than it was, and begins as it did.
-pub fn Bookmark.fits(self, file: io.File) -> Bool {
+pub fn Fingerprint.fits(self, file: io.File) -> Bool {
   file.stat().size >= @size
     and file.read_exact(0, min(@size, checked_size)) is some(start)
     and crc.crc32(0, start) == @checksum

@@ -2,10 +2,11 @@
 // overwritten, and other bytes are other messages, perhaps in another framing.
 import crc
 import io
+import ./encoding { byte_order_mark }
 import ./framing { opening_size }
 
 // The opening that a stream is judged by may follow a byte-order mark.
-pub const checked_size = opening_size + "\u{feff}".size
+pub const checked_size = opening_size + byte_order_mark.size
 
 // The checksum is of the file's first `checked_size` bytes, or all of them if it's shorter.
 pub type Fingerprint { pub readonly size: Size, checksum: u32 }

@@ -1,10 +1,12 @@
 // Syslog headers: those of RFC 5424, and the looser BSD ones of RFC 3164.
 import time
 import ./cuts
+import ./encoding { byte_order_mark }
 
 const digits = ascii_set("0123456789")
 const visible = ascii_set_where(c => c is '!'..='~')
 const tag_bytes = ascii_set_where(c => c is '!'..='~' and c is not '[' | ']' | ':')
+const space_and_byte_order_mark = " {byte_order_mark}"
 const months = ["Jan", "Feb", "Mar", "Apr", "May", "Jun", "Jul", "Aug", "Sep", "Oct", "Nov", "Dec"]
 const month_size = 3
 const max_fraction_digits = 6
@@ -67,7 +69,7 @@ pub fn parse(message: [u8]) -> Header? {
 
   // No more is left out of the fields and the text than the punctuation of the emptiest header.
   claim if result is some(header) {
-    message.size - size_of_parts(header) <= "<191>1 - - - - - - \u{feff}".size
+    message.size - size_of_parts(header) <= "<191>1 - - - - - - ".size + byte_order_mark.size
   }
 
   (priority, rest) = try read_priority(message)
@@ -154,7 +156,7 @@ fn parse_rfc5424(priority: Priority, after_priority: [u8]) -> Header? {
 
   // A byte-order mark here only says that the text is UTF-8.
   after = rest[end..]
-  text = after.strip_prefix(" \u{feff}") else after.strip_prefix(" ") else after
+  text = after.strip_prefix(space_and_byte_order_mark) else after.strip_prefix(" ") else after
   details_size = after_app.size - text.size
   Header {
     priority,

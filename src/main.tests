@@ -13,7 +13,7 @@ pub fn refused(message: Str) -> CommandResult {
   CommandResult { exit_code: 2, stderr: "logframe: {message}\n" }
 }
 
-pub const mark = "\u{feff}"
+pub const bom = "\u{feff}"  // a byte-order mark
 
 // This doesn't call `counted.frame`, so that a slip there can't change what's expected too.
 pub fn as_frames(messages: [Text]) -> Text { messages.map(one => "{one.size} {one}").join("") }

@@ -55,7 +55,7 @@ table Next | text: Str {
   newline  | "\n"
   tab      | "\t"
   wide     | "é"
-  mark     | "\u{feff}"
+  bom      | "\u{feff}"
   word     | "a"
   colon    | ":"
   dash     | "-"

@@ -51,7 +51,7 @@ fn detect_or_ask(name: Str, edit source: Source) -> Framing? {
 
   claim if succeeds and warn called { result is none }
 
-  start = streams.mark_size(edit source)
+  start = streams.byte_order_mark_size(edit source)
   evidence = streams.examine(edit source, start)
   if evidence.verdict() is some(detected) { return detected }
 

@@ -1,4 +1,5 @@
 // The user's own continuation rules: reading their file, and what they say about a line.
+import ./encoding { byte_order_mark }
 import ./header { Header }
 import ./pattern { Pattern, PatternMistake }
 
@@ -111,7 +112,7 @@ pub fn Tally.count(edit self, decision: Decision) {
 // Fails with the first bad rule.
 pub fn Rules.read(file: [u8]) -> Rules {
   var list = List<Rule>(), line_number = 0
-  for line in (file.strip_prefix("\u{feff}") else file).split('\n') {
+  for line in (file.strip_prefix(byte_order_mark) else file).split('\n') {
     line_number += 1
     fields = (line.strip_suffix("\r") else line).trim_chars(blanks)
     if fields.is_empty() or fields.starts_with("#") { continue }

@@ -28,12 +28,12 @@ test "a text is matched up to its first line ending" {
   expect decided(file, "<11>app: {each("a\r", "a\r\r\n", "\na", " a")}") == "undecided"
 }
 
-test "blanks, comments and a mark are skipped, and their lines are numbered" {
-  (mark, gap, ending) = (each("", "\u{feff}"), each(" ", "\t", " \t "), each("\n", "\r\n"))
+test "blanks, comments and a byte-order mark are skipped, and their lines are numbered" {
+  (bom, gap, ending) = (each("", "\u{feff}"), each(" ", "\t", " \t "), each("\n", "\r\n"))
   rule = ["", "*", "app", "starts", `" say "?"" "`, ""].join(gap)
-  file = mark + ["#[", "", gap, "{gap}# a b", rule].join(ending) + each("", ending)
+  file = bom + ["#[", "", gap, "{gap}# a b", rule].join(ending) + each("", ending)
   expect decided(file, `<11>app:  say "é"" `) == "starts 5"
-  expect Rules.read(mark) == Rules()
+  expect Rules.read(bom) == Rules()
 }
 
 test "the first bad rule is reported, with what's wrong" {

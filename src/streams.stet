@@ -1,5 +1,6 @@
 // Separates an input into its messages, without holding all of it in memory.
 import ./counted
+import ./encoding { byte_order_mark }
 import ./framing { Evidence, Framing, opening_size }
 import ./gather { Gatherer }
 import ./header
@@ -8,7 +9,6 @@ import ./pieces
 import ./report
 import ./rules { Rules, Tally }
 
-const byte_order_mark = "\u{feff}"
 const nul = ascii_set("\0")
 const lf_or_nul = ascii_set("\n\0")
 
@@ -65,7 +65,7 @@ fn take_turn<E>(
   read: fn(edit Source) -> Damage? fails E,
 ) {
   var source = queued.resume()
-  source.skip(mark_size(edit source))
+  source.skip(byte_order_mark_size(edit source))
   if may_start_late and skip_partial_frame(edit source) is some(damage) {
     damage.report(queued.input.name, edit exit_code)
   }
@@ -102,7 +102,7 @@ fn gather_messages<E>(
 }
 
 // The size of the byte-order mark that an unread stream begins with, or 0 if it has none.
-pub fn mark_size(edit source: Source) -> Size {
+pub fn byte_order_mark_size(edit source: Source) -> Size {
   for at, byte in byte_order_mark.bytes {
     if source.fill(at + 1) <= at or source.buffered()[at] != byte { return 0 }
   }
@@ -169,7 +169,7 @@ fn find_line_ending(edit source: Source) -> (Size, Size) {
   (at, at)
 }
 
-// Leaves out the CR of a line's ending, and a mark that would hide its header.
+// Leaves out the CR of a line's ending, and a byte-order mark that would hide its header.
 fn line_text(line: [u8]) -> [u8] {
   text = line.strip_suffix("\r") else line
   if text.strip_prefix(byte_order_mark) is some(rest) and header.is_present(rest) { return rest }

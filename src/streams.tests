@@ -10,7 +10,7 @@ table Fragment   | text: Str {
   open           | "<1"
   word           | "a"
   nul            | "\0"
-  mark           | "\u{feff}"
+  bom            | "\u{feff}"
   cr             | "\r"
   lf             | "\n"
 }
@@ -29,7 +29,7 @@ fn meant(fragments: [Fragment]) -> List<Text> {
 
     var line = fragments[start..at]
     if line.last() == :cr { line = line[..line.size - 1] }
-    if line.first() == :mark and is_priority(line.get(1)) { line = line[1..] }
+    if line.first() == :bom and is_priority(line.get(1)) { line = line[1..] }
     if not (is_nul and line.is_empty()) { lines.push(spelled(line)) }
     start = at + 1
   }

@@ -1,6 +1,6 @@
 // Byte-order marks, at the start of a stream and elsewhere.
 import server/scenarios { CommandResult, run_command, start_command, write_file }
-import ../main { Fragment, mark, printed, spelled, with_tool }
+import ../main { Fragment, bom, printed, spelled, with_tool }
 
 const commands = [
   "normalize",
@@ -20,8 +20,9 @@ table Start | text: Str {
   late      | "x7 <13>a\nb5 <13>c"
 }
 
-// Expects a mark before the input to change nothing, except that reported offsets count it.
-fn check_mark_is_skipped(command: Str, input: Str) {
+// Expects a byte-order mark before the input to change nothing, except that reported offsets count
+// it.
+fn check_bom_is_skipped(command: Str, input: Str) {
   write_file("log", input)
   plain = run_command(command, input: input)
   var stderr = ""
@@ -33,17 +34,17 @@ fn check_mark_is_skipped(command: Str, input: Str) {
     })
   }
 
-  write_file("log", mark + input)
-  expect run_command(command, input: mark + input) == CommandResult { ..plain, stderr }
+  write_file("log", bom + input)
+  expect run_command(command, input: bom + input) == CommandResult { ..plain, stderr }
 }
 
 test "a byte-order mark doesn't hide a stream's first count or header" with scenarios {
   frame = "16 <14>db: up\nagain"
   with_tool(() => {
-    write_file("a.log", mark + frame)
-    write_file("b.log", "{mark}<11>web: boom\ndetail\n")
+    write_file("a.log", bom + frame)
+    write_file("b.log", "{bom}<11>web: boom\ndetail\n")
     expect run_command("normalize a.log b.log") == printed("{frame}20 <11>web: boom\ndetail")
-    expect run_command("rejoin", input: "{mark}{frame}oops") == CommandResult {
+    expect run_command("rejoin", input: "{bom}{frame}oops") == CommandResult {
       exit_code: 1,
       stdout: frame,
       stderr: "logframe: -: expected a count at byte 22, so the rest of the stream was left out\n",
@@ -51,7 +52,7 @@ test "a byte-order mark doesn't hide a stream's first count or header" with scen
   })
 }
 
-test "a mark at the start of any stream changes nothing but offsets" (
+test "a byte-order mark at the start of any stream changes nothing but offsets" (
   start: Start,
   rest: [Fragment],
   is_file: Bool,
@@ -59,22 +60,22 @@ test "a mark at the start of any stream changes nothing but offsets" (
   operand = if is_file { "log" } else { "-" }
   with_tool(() => {
     for command in commands {
-      check_mark_is_skipped("{command} {operand}", start.text + spelled(rest))
+      check_bom_is_skipped("{command} {operand}", start.text + spelled(rest))
     }
   })
 }
 
-test "a mark takes nothing from the 64 KiB that a stream is judged by" with scenarios {
+test "a byte-order mark takes nothing from the 64 KiB that a stream is judged by" with scenarios {
   size = each(65536, 65537)
   input = each("99999 <13>a\n".pad_end(size, 'b'), "5 <13>a5 <13>".pad_start(size, 'x'))
-  with_tool(() => check_mark_is_skipped("{each(commands[..2])} {each("log", "-")}", input))
+  with_tool(() => check_bom_is_skipped("{each(commands[..2])} {each("log", "-")}", input))
 }
 
-test "a mark is skipped though it arrives a byte at a time" with scenarios {
+test "a byte-order mark is skipped though it arrives a byte at a time" with scenarios {
   (command, input) = (each(commands), "7 <13>a\nb")
   with_tool(() => {
     process = start_command(command)
-    for byte in (mark + input).bytes {
+    for byte in (bom + input).bytes {
       process.type_bytes([byte])
       expect process.wait_for_exit(1s) is none
     }
@@ -85,32 +86,33 @@ test "a mark is skipped though it arrives a byte at a time" with scenarios {
   })
 }
 
-test "NULs and marks hide no line's header, but stay inside a counted message" with scenarios {
-  frame = "42 <14>web: one\0<14>db: two\n{mark}<14>pg: three\0"
+test "NULs and byte-order marks hide no line's header, but stay inside a counted message"
+    with scenarios {
+  frame = "42 <14>web: one\0<14>db: two\n{bom}<14>pg: three\0"
   with_tool(() => {
-    write_file("a.log", "\0\0<14>web: one\n\0<14>db: two\r\n{mark}<14>pg: three\n{mark}detail\n\0")
+    write_file("a.log", "\0\0<14>web: one\n\0<14>db: two\r\n{bom}<14>pg: three\n{bom}detail\n\0")
     write_file("b.log", frame)
     expect run_command("normalize a.log b.log")
-      == printed("12 <14>web: one11 <14>db: two23 <14>pg: three\n{mark}detail{frame}")
+      == printed("12 <14>web: one11 <14>db: two23 <14>pg: three\n{bom}detail{frame}")
   })
 }
 
-test "a mark anywhere else is kept, and so is part of one" with scenarios {
+test "a byte-order mark anywhere else is kept, and so is part of one" with scenarios {
   with_tool(() => {
-    expect run_command("normalize", input: "{each(mark, "\n")}{mark}a\n{mark}b")
-      == printed("4 {mark}a4 {mark}b")
-    expect run_command("rejoin", input: "4 {mark}a") == printed("4 {mark}a")
+    expect run_command("normalize", input: "{each(bom, "\n")}{bom}a\n{bom}b")
+      == printed("4 {bom}a4 {bom}b")
+    expect run_command("rejoin", input: "4 {bom}a") == printed("4 {bom}a")
     for command in ["rejoin", "normalize --framing counted"] {
-      expect run_command(command, input: "{mark}{mark}5 <13>a").stderr.contains("count at byte 3,")
+      expect run_command(command, input: "{bom}{bom}5 <13>a").stderr.contains("count at byte 3,")
     }
 
-    expect run_command("inspect", input: mark.bytes[..2]).stdout.ends_with("| \\xef\\xbb\n")
+    expect run_command("inspect", input: bom.bytes[..2]).stdout.ends_with("| \\xef\\xbb\n")
   })
 }
 
 test "a NUL, a byte-order mark and then a priority don't begin a line" with scenarios {
   with_tool(() => {
-    expect run_command("normalize", input: "<14>a: one\0{mark}<14>b: two\n<14>c: three\n")
-      == printed("24 <14>a: one\0{mark}<14>b: two12 <14>c: three")
+    expect run_command("normalize", input: "<14>a: one\0{bom}<14>b: two\n<14>c: three\n")
+      == printed("24 <14>a: one\0{bom}<14>b: two12 <14>c: three")
   })
 }

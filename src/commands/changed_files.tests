@@ -1,6 +1,6 @@
 // Files that change before their turn. test/changes.py also changes them while they're read.
 import server/scenarios { CommandResult, start_command, write_file }
-import ../main { mark, refused, with_tool }
+import ../main { bom, refused, with_tool }
 
 table Log     | text: Str               | copies: Int {
   empty       | ""                      | 1
@@ -73,8 +73,9 @@ test "a file that's named after a slow pipe may grow meanwhile, but not be repla
   })
 }
 
-test "a file with a mark is checked up to the last byte that it was judged by" with scenarios {
-  same = mark + "<13>".pad_end(65535, 'a')
+test "a file with a byte-order mark is checked up to the last byte that it was judged by"
+    with scenarios {
+  same = bom + "<13>".pad_end(65535, 'a')
   with_tool(() => {
     expect run_during_change("normalize", same + "b", same + "c")
       == refused("log: it has changed since it was read")

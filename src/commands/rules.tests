@@ -1,6 +1,6 @@
 // The user's own continuation rules.
 import server/scenarios { CommandResult, read_file, run_command, write_file }
-import ../main { as_frames, mark, printed, refused, with_tool }
+import ../main { as_frames, bom, printed, refused, with_tool }
 
 const readme: [u8] = embed "../../README.md"
 
@@ -62,7 +62,7 @@ test "rules keep one sender's chained traceback whole" with scenarios {
 test "a starts rule outranks indentation and a traceback's end" with scenarios {
   heading = "Traceback (most recent call last):"
   check_rules(
-    "{mark}* shop starts \"  \\* *\"\r\n\r\n\t*\tshop\tstarts  \"say \"?\"\" \r\n",
+    "{bom}* shop starts \"  \\* *\"\r\n\r\n\t*\tshop\tstarts  \"say \"?\"\" \r\n",
     ["list", "  * item", "  more", heading, "  File x", `say "é"`].map(text => shop + text),
     ["{shop}list", "{shop}  * item\n  more", "{shop}{heading}\n  File x", "{shop}say \"é\""],
   )

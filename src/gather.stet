@@ -1,4 +1,7 @@
 // Attaches continuation lines to the messages that own them, within one stream.
+//
+// Two lines have the same sender if their headers are the same, apart from their timestamps and the
+// elements that the rules ignore.
 part proofs/gather
 
 import ./header { Header }
@@ -132,10 +135,10 @@ fn Gatherer.add_bare(edit self, line: [u8]) {
 
   claim @emitted == old @emitted
 
-  // A line that names its own sender changes no other message.
-  claim if header.names_its_sender(line) { @messages() == (old self).messages() + [line] }
+  // A line that names its own origin changes no other message.
+  claim if header.names_its_origin(line) { @messages() == (old self).messages() + [line] }
 
-  if header.names_its_sender(line) {
+  if header.names_its_origin(line) {
     @begin(Owner { ..Owner(line, line), takes_bare_lines: @has_had_header })
     return
   }
@@ -183,9 +186,9 @@ fn Gatherer.add_with_header(edit self, line: [u8], parsed: Header, edit tally: T
 
   // With no rules, the data isn't worth copying.
   sender = if @rules.is_empty() {
-    sender_of(parsed, parsed.structured_data)
+    sender_key(parsed, parsed.structured_data)
   } else {
-    sender_of(parsed, @rules.compared_data(parsed))
+    sender_key(parsed, @rules.compared_data(parsed))
   }
 
   prove if @rules.is_empty() and sender is some(key) {
@@ -242,7 +245,7 @@ fn Gatherer.emit_first<E>(edit self, emit: fn([u8]) fails E) {
 
 // All of a header but its timestamp and its ignored elements, since that's all that attaching a
 // line may drop. Returns none if the header doesn't say who sent it.
-inline fn sender_of(line: Header, compared_data: [u8]) -> List<u8>? {
+inline fn sender_key(line: Header, compared_data: [u8]) -> List<u8>? {
   claim (result is not none) == line.names_host_or_app()
   claim if result is some(key) { key == key_of(line, compared_data) }
 

@@ -315,7 +315,7 @@ test "a line that lacks its time, its host or its app is still a continuation" {
 
 table Kind     | text: Str                    | is_alone: Bool {
   with_header  | "<11>boom"                   | false
-  names_sender | "Jan  6 07:14:29 db pg: up"  | false
+  names_origin | "Jan  6 07:14:29 db pg: up"  | false
   plain        | "detail"                     | false
   indented     | "\tat a"                     | false
   piece        | "<11>[piece 1/2 00000000] a" | true
@@ -325,7 +325,7 @@ table Kind     | text: Str                    | is_alone: Bool {
 test "matches a model of which message gets a line with no header" (kinds: [Kind]) {
   var model = List<Text>(), began = 0
   for at, kind in kinds {
-    takes_plain = kinds[began] is :with_header | :names_sender
+    takes_plain = kinds[began] is :with_header | :names_origin
       and kinds[..began + 1].any(earlier => earlier is :with_header | :piece)
     joins = match kind {
       :plain => takes_plain

@@ -1,4 +1,6 @@
 // Syslog headers: those of RFC 5424, and the looser BSD ones of RFC 3164.
+//
+// A message's origin is its time, host and app.
 import time
 import ./cuts
 import ./encoding { byte_order_mark }
@@ -13,6 +15,9 @@ const max_fraction_digits = 6
 
 pub type Priority = Int where 0 <= it <= 191
 pub const widest_priority = "<191>".size
+
+// A Header has to have a priority, so a line that has none is given this. It's never looked at.
+const placeholder_priority = 0
 
 // A field that the sender left out is empty.
 pub data Header {
@@ -78,27 +83,36 @@ pub fn parse(message: [u8]) -> Header? {
 
 pub fn is_present(message: [u8]) -> Bool { read_priority(message) is not none }
 
-// Whether a line with no priority begins with a BSD header's timestamp, host and tag.
-pub fn names_its_sender(line: [u8]) -> Bool {
-  // Few lines have a timestamp, and the others aren't worth searching for a tag.
-  if read_bsd_timestamp(line) is none { return false }
+// Whether a line with no priority begins with its origin, as a BSD header would give it.
+pub fn names_its_origin(line: [u8]) -> Bool { parse_without_priority(line) is not none }
 
-  found = parse_bsd(0, line)
-  not found.host.is_empty() and not found.app.is_empty()
-}
-
-// Like `parse`, but also reads the fields of a line with no priority that names its sender.
-pub fn parse_fields(message: [u8]) -> Header? {
+// Like `parse`, but also reads a line with no priority that names its origin. So the result's
+// priority may be a placeholder.
+pub fn parse_origin(message: [u8]) -> Header? {
   claim if result is some(header) {
     is_clean_end(header.text, message) and has_plain_names(header, message)
   }
 
-  parse(message) else if names_its_sender(message) { some(parse_bsd(0, message)) } else { none }
+  parse(message) else parse_without_priority(message)
 }
 
-// Whether two messages are read as having the same time, host and app.
+// Returns none unless the line begins with a BSD header's timestamp, host and tag.
+fn parse_without_priority(line: [u8]) -> Header? {
+  claim if result is some(header) {
+    is_clean_end(header.text, line) and has_plain_names(header, line)
+  }
+
+  // Few lines have a timestamp, and the others aren't worth searching for a tag.
+  if read_bsd_timestamp(line) is none { return none }
+
+  found = parse_bsd(placeholder_priority, line)
+  if found.host.is_empty() or found.app.is_empty() { return none }
+  found
+}
+
+// Whether two messages are read as having the same origin.
 pub fn have_same_origin(one: [u8], other: [u8]) -> Bool {
-  match (parse_fields(one), parse_fields(other)) {
+  match (parse_origin(one), parse_origin(other)) {
     (some(a), some(b)) => a.timestamp == b.timestamp and a.host == b.host and a.app == b.app
     (a, b) => a is none and b is none
   }

@@ -27,7 +27,7 @@ fn Parts.of(message: [u8]) -> Parts {
     is_utf8(result.names) and is_utf8(result.details) and is_utf8(result.text)
   }
 
-  found = header.parse_fields(message) else return Parts { names: [], details: [], text: message }
+  found = header.parse_origin(message) else return Parts { names: [], details: [], text: message }
   end = message.size - found.text.size
   names_end = end - found.details_size
   proof cuts.stays_utf8(message[..end], names_end)

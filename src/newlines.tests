@@ -29,9 +29,11 @@ test "text that's nearly an escape comes back exactly" {
   expect not line.has('\n') and restore(line) == message.bytes
 }
 
-// The time, host and app that a message is read as having, even if it has no priority.
-fn sender_of(message: [u8]) -> Text {
-  with_priority = concat([if header.names_its_sender(message) { "<0>" } else { "" }, message])
+// The time, host and app that a message is read as having, even if it has no priority. Such a
+// line is lent one here, since this mustn't share `header.parse_origin` with the code that it
+// checks.
+fn origin_of(message: [u8]) -> Text {
+  with_priority = concat([if header.names_its_origin(message) { "<0>" } else { "" }, message])
   found = header.parse(with_priority) else return "no header"
   [found.timestamp, found.host, found.app].map(field => field.utf8_lossy()).join("|")
 }
@@ -39,7 +41,7 @@ fn sender_of(message: [u8]) -> Text {
 fn check_escaping(message: Str) {
   line = escape(message)
   expect not line.has('\n') and line.utf8() is not none
-  expect sender_of(line) == sender_of(message)
+  expect origin_of(line) == origin_of(message)
   expect restore(line) == message.bytes
 }
 

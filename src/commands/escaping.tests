@@ -6,8 +6,8 @@ const declined = "<11>app: payment was declined\n\tat Shop.pay\n\tat Shop.checko
 const declined_start = "59 <11>app: [piece 1/2 b6f84ed4] payment was declined#012\tat S"
 const declined_end = "58 <11>app: [piece 2/2 b6f84ed4] hop.pay#012\tat Shop.checkout"
 
-// Each message's time, host and app, as inspect shows them.
-fn senders_shown(stream: Str) -> List<Text> {
+// Each message's header, as inspect shows it.
+fn headers_shown(stream: Str) -> List<Text> {
   listed = run_command("inspect", input: stream).stdout
   listed.lines()[1..].filter(line => not line.starts_with("  | ")).map(line => "{line}")
 }
@@ -126,8 +126,8 @@ test "messages whose header an LF touches come back exactly, and their pieces ke
       == printed("")
     expect run_command("rejoin --restore-newlines sent") == printed(as_frames(messages))
 
-    shown = senders_shown(input)
-    expect senders_shown(read_file("sent") else panic("it was written")) == shown + [shown[5]]
+    shown = headers_shown(input)
+    expect headers_shown(read_file("sent") else panic("it was written")) == shown + [shown[5]]
   })
 }
 

@@ -250,7 +250,7 @@ fn output_for(edit rejoiner: Rejoiner, arrival: [u8]) -> List<List<u8>> {
 
 // What comes out for a whole message.
 spec fn written(message: [u8], restores_newlines: Bool) -> [u8] {
-  if restores_newlines { newlines.original(message) } else { message }
+  if restores_newlines { newlines.restored(message) } else { message }
 }
 
 spec fn Identity.is_of(self, piece: Piece) -> Bool {

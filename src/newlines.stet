@@ -1,13 +1,14 @@
 // Writes a message as one line, by the codes of escapes.stet, and turns that back.
 //
-// Those codes are visible, so they could be read as more of a header. A message whose time, host
-// or app they'd change keeps those as they are, and gets a mark where its text starts.
+// Those codes are visible, so they could be read as more of a header. A message whose origin they'd
+// change keeps that as it is, and gets the delimiter ` #text:` between its header and its text.
 import ./cuts
 import ./escapes
 import ./header
 
-// Its space ends any header, and its other bytes can't be taken for indentation.
-const text_mark = " #text:"
+// The delimiter's space ends any header, and its word can't be taken for indentation.
+const delimiter_word = "#text:"
+const delimiter = " {delimiter_word}"
 
 // A message's header up to its app, the rest of its header, and its text. Only the last two can
 // hold an LF.
@@ -26,17 +27,24 @@ fn Parts.of(message: [u8]) -> Parts {
   Parts { names: message[..names_end], details: message[names_end..end], text: message[end..] }
 }
 
-// The parts on either side of a line's mark, if it has one.
-fn Parts.around_mark(line: [u8]) -> Parts? {
-  if line.size <= text_mark.size or not line.contains(text_mark) { return none }
+// The parts on either side of the delimiter, if that's where a line's header ends.
+fn Parts.around_delimiter(line: [u8]) -> Parts? {
+  // The delimiter alone would be restored as an empty message, which no frame can carry.
+  if line.size <= delimiter.size { return none }
 
-  // A header that didn't end with a space is read as ending with the mark's.
+  // Few lines hold one, and the others aren't worth parsing.
+  if not line.contains(delimiter) { return none }
+
   parts = Parts.of(line)
-  end = line.size - parts.text.size
-  at = if parts.text.starts_with(" ") { end } else { max(end - 1, 0) }
-  text = try line[at..].strip_prefix(text_mark)
-  names_end = min(parts.names.size, at)
-  Parts { names: line[..names_end], details: line[names_end..at], text }
+  if parts.text.strip_prefix(delimiter) is some(text) { return Parts { ..parts, text } }
+
+  // A header that didn't end with a space is read as ending with the delimiter's.
+  text = try parts.text.strip_prefix(delimiter_word)
+  if parts.details.is_empty() {
+    Parts { ..parts, names: try parts.names.strip_suffix(" "), text }
+  } else {
+    Parts { ..parts, details: try parts.details.strip_suffix(" "), text }
+  }
 }
 
 pub fn escape(message: [u8]) -> List<u8> {
@@ -44,38 +52,38 @@ pub fn escape(message: [u8]) -> List<u8> {
   claim header.have_same_origin(result, message)
   claim if is_utf8(message) { is_utf8(result) }
 
-  // A mark is only added where it's needed, and nothing but escapes changes otherwise.
+  // The delimiter is only added where it's needed, and nothing but escapes changes otherwise.
   claim if header.have_same_origin(escapes.encode(message), message)
-      and Parts.around_mark(escapes.encode(message)) is none {
+      and Parts.around_delimiter(escapes.encode(message)) is none {
     result == escapes.encoded(message)
   }
 
   proof escapes.is_undone(message)
   plain = escapes.encode(message)
   keeps_origin = plain == message or header.have_same_origin(plain, message)
-  if keeps_origin and Parts.around_mark(plain) is none { return plain }
+  if keeps_origin and Parts.around_delimiter(plain) is none { return plain }
 
   parts = Parts.of(message)
   proof escapes.stays_utf8(parts.details)
   proof escapes.stays_utf8(parts.text)
-  marked =
-    concat([parts.names, escapes.encode(parts.details), text_mark, escapes.encode(parts.text)])
-  if not (header.have_same_origin(marked, message) and restore(marked) == message) {
-    panic("the mark ends a header where it ended before")
+  delimited =
+    concat([parts.names, escapes.encode(parts.details), delimiter, escapes.encode(parts.text)])
+  if not (header.have_same_origin(delimited, message) and restore(delimited) == message) {
+    panic("the delimiter ends a header where it ended before")
   }
 
-  marked
+  delimited
 }
 
 pub fn restore(line: [u8]) -> List<u8> {
   claim result == restored(line)
 
-  parts = Parts.around_mark(line) else return escapes.decode(line)
+  parts = Parts.around_delimiter(line) else return escapes.decode(line)
   concat([parts.names, escapes.decode(parts.details), escapes.decode(parts.text)])
 }
 
 // The spec of `restore`.
 pub spec fn restored(line: [u8]) -> [u8] {
-  parts = Parts.around_mark(line) else return escapes.decoded(line)
+  parts = Parts.around_delimiter(line) else return escapes.decoded(line)
   parts.names + escapes.decoded(parts.details) + escapes.decoded(parts.text)
 }

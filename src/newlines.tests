@@ -63,8 +63,8 @@ table Insert   | text: Str {
   space        | " "
   colon        | ":"
   wide         | "é"
-  mark         | " #text:"
-  mark_word    | "#text:"
+  delimiter    | " #text:"
+  bare_word    | "#text:"
 }
 
 test "escaping keeps a message's time, host and app, wherever two LFs or escapes are" {
@@ -91,7 +91,7 @@ test "the same goes for any changes to a header, and for escaping twice" (
   check_escaping(escape(message).utf8_lossy())
 }
 
-test "a message gets a mark if escapes would change its header, or it seems to have one" {
+test "a message gets a delimiter if escapes would change its header, or it seems to have one" {
   (message, line) = each(
     ("<11>1 - web app 7 - -\n\tat x", "<11>1 - web app 7 - - #text:#012\tat x"),
     ("<11>1 - web app 7 - [x k=\"\n\"]\n", "<11>1 - web app 7 - [x k=\"#012\"] #text:#012"),
@@ -104,7 +104,7 @@ test "a message gets a mark if escapes would change its header, or it seems to h
   expect escape(message) == line.bytes and restore(line) == message.bytes
 }
 
-test "any other message has no mark" {
+test "any other message has no delimiter" {
   message = each(
     "<11>1 - web app 7 - - \n\tat x",
     "<11>1 - web app 7 - [x k=\"\n #text:\"] a",
@@ -119,7 +119,7 @@ test "any other message has no mark" {
   check_escaping(message)
 }
 
-test "what was escaped before there were marks is still restored" {
+test "what was escaped before there were delimiters is still restored" {
   message = each("<11>1 - web app 7 - -\n\tat x", "<11>Jan  6 07:14:29 app:\nValueError: bad card")
   expect restore(message.replace("\n", "#012")) == message.bytes
 }

@@ -87,13 +87,13 @@ for limit in [64, 1024]:
     assert b"\n" not in escaped and receive(escaped, limit) == one_line
     assert run("rejoin", "--restore-newlines", stdin=escaped) == counted(traces + awkward)
 
-# Every message needs a mark, and the last one's pieces all keep its header.
+# Every message needs a delimiter, and the last one's pieces all keep its header.
 header = b"<11>1 2027-01-06T07:14:29Z web app 7 - -"
-marked = [b"%s\nline %d" % (header, n) for n in range(100_000)] + [header + b"\n #text:" * 500_000]
-escaped = run("normalize", "--escape-newlines", stdin=counted(marked))
-assert receive(escaped, 1024) == [m.replace(b"\n", b" #text:\n", 1).replace(b"\n", b"#012") for m in marked]
+delimited = [b"%s\nline %d" % (header, n) for n in range(100_000)] + [header + b"\n #text:" * 500_000]
+escaped = run("normalize", "--escape-newlines", stdin=counted(delimited))
+assert receive(escaped, 1024) == [m.replace(b"\n", b" #text:\n", 1).replace(b"\n", b"#012") for m in delimited]
 assert escaped.count(header + b" [piece ") == escaped.count(b"[piece ")
-assert run("rejoin", "--restore-newlines", stdin=escaped) == counted(marked)
+assert run("rejoin", "--restore-newlines", stdin=escaped) == counted(delimited)
 
 # The same lines end with NULs and no LF, after the long run of them that a truncated log can have.
 with_nuls = b"\0" * 20_000_000 + lines.replace(b"\n", b"\0")

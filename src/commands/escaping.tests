@@ -97,7 +97,8 @@ test "a #012 that a sender wrote doesn't come back as a newline" with scenarios 
   })
 }
 
-test "#text: follows a header that escapes would change, or that seems to have it" with scenarios {
+test "a delimiter follows a header that escapes would change, or that seems to have one"
+    with scenarios {
   input = "27 <11>1 - web app 7 - -\n\tat x18 <11>one\ntwo: three16 <11>app: #text:a"
   with_tool(() => {
     expect run_command("normalize --escape-newlines", input: input) == printed(

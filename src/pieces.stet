@@ -4,6 +4,8 @@
 //
 // Every piece repeats a lead, which is normally the header, so that the receiver files it under the
 // right sender. The message is the lead, followed by each piece's text.
+part proofs/pieces
+
 import codec
 import crc
 import ./counted
@@ -146,14 +148,6 @@ fn digit_count(number: Int) -> Int {
   "{number}".size
 }
 
-proof fn has_fewer_digits(smaller: Int, larger: Int) {
-  require 0 <= smaller <= larger
-  decreases larger
-  claim decimal(smaller).size <= decimal(larger).size
-
-  if smaller >= 10 { has_fewer_digits(smaller / 10, larger / 10) }
-}
-
 pub spec fn spelling(piece: Piece) -> [u8] {
   piece.lead
     + marker_start.bytes
@@ -164,17 +158,6 @@ pub spec fn spelling(piece: Piece) -> [u8] {
     + piece.checksum
     + "] ".bytes
     + piece.text
-}
-
-proof fn spelling_is_utf8(piece: Piece) {
-  claim if is_utf8(piece.lead) and is_utf8(piece.checksum) and is_utf8(piece.text) {
-    is_utf8(spelling(piece))
-  }
-}
-
-proof fn adds_no_newline(divided: [Piece], message: [u8], checksum: [u8], at: Int) {
-  require is_division(divided, message, checksum), 0 <= at < divided.size, not checksum.has('\n')
-  claim if not message.has('\n') { not spelling(divided[at]).has('\n') }
 }
 
 // Whether these are all of a message's pieces, in order.
@@ -232,29 +215,4 @@ fn read_number(bytes: [u8], separator: u8) -> (Int, [u8])? {
   end = bytes.skip(0, digits)
   if bytes.get(end) != separator { return none }
   (try bytes[..end].parse_digits(10), bytes[end + 1..])
-}
-
-// A piece is read as it was written, whatever its text holds.
-pub proof fn reads_back(message: [u8], piece: Piece) {
-  require is_well_formed(piece), message == spelling(piece)
-  claim read(message) == piece
-
-  start = piece.lead.size
-  prove appears_at(message, marker_start, start)
-
-  // The lead holds no marker's start, and none can straddle its end, as `[` only comes first in
-  // one.
-  prove message.find_bytes(marker_start) == start
-
-  tail = piece.checksum + "] ".bytes + piece.text
-  from_total = decimal(piece.total) + [' '] + tail
-  from_number = message[start + marker_start.size..]
-  reads_number(from_number, piece.number, '/', from_total)
-  reads_number(from_number[decimal(piece.number).size + 1..], piece.total, ' ', tail)
-}
-
-proof fn reads_number(bytes: [u8], number: Int, separator: u8, rest: [u8]) {
-  require 0 <= number <= Int.max_value(), separator == '/' or separator == ' '
-  require bytes == decimal(number) + [separator] + rest
-  claim read_number(bytes, separator) is some((found, after)) and found == number and after == rest
 }

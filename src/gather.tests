@@ -1,6 +1,6 @@
 import time
 
-fn gathered(lines: [Str], file: Str = "") -> List<Text> {
+fn gathered(lines: [Text], file: Str = "") -> List<Text> {
   rules = Rules.read(file)
   var gatherer = Gatherer(rules), tally = Tally(rules), messages = List<Text>()
   for line in lines {
@@ -9,6 +9,11 @@ fn gathered(lines: [Str], file: Str = "") -> List<Text> {
 
   gatherer.finish(message => messages.push(message.utf8_lossy()))
   messages
+}
+
+// A line with a priority, a timestamp and a tag. Only lines of other shapes are spelled out.
+fn from(sender: Str, text: Str, stamp: Str = "Jan  6 07:14:00", priority: Int = 11) -> Text {
+  "<{priority}>{stamp} {sender}: {text}"
 }
 
 test "a line with no header belongs to the message before it" {
@@ -31,35 +36,27 @@ test "lines before the first header are kept" {
 }
 
 test "a stream of lines loses nothing" (picks: [u8]) {
-  kinds = ["<13>a", "text", "\tat b", ""]
-  lines = ["first"] + picks.map(pick => kinds[Int(pick) % kinds.size])
+  kinds: List<Text> = ["<13>a", "text", "\tat b", ""]
+  lines: List<Text> = ["first"] + picks.map(pick => kinds[Int(pick) % kinds.size])
   expect gathered(lines).join("\n") == lines.join("\n")
-}
-
-fn from(sender: Str, text: Str, second: Int = 0) -> Text {
-  "<11>Jan  6 07:14:{second.zero_pad(2)} {sender}: {text}"
-}
-
-fn gathered_texts(lines: [Text], file: Str = "") -> List<Text> {
-  gathered(lines.map(line => line[..]), file)
 }
 
 test "interleaved traces with a header on every line find their owners" {
   lines = [
     from("web app[1]", "boom"),
     from("db app[1]", "bang"),
-    from("web app[1]", "\tat a", second: 2),
+    from("web app[1]", "\tat a", "Jan  6 07:14:02"),
     "\tat b",
     from("db app[1]", "#011at c"),
-    from("web app[1]", "Caused by: d", second: 4),
-    from("web app[1]", "next", second: 4),
-    from("web app[1]", "  more", second: 4),
+    from("web app[1]", "Caused by: d", "Jan  6 07:14:04"),
+    from("web app[1]", "next", "Jan  6 07:14:04"),
+    from("web app[1]", "  more", "Jan  6 07:14:04"),
   ]
 
-  expect gathered_texts(lines) == [
+  expect gathered(lines) == [
     from("web app[1]", "boom\n\tat a\n\tat b\nCaused by: d"),
     from("db app[1]", "bang\n#011at c"),
-    from("web app[1]", "next\n  more", second: 4),
+    from("web app[1]", "next\n  more", "Jan  6 07:14:04"),
   ]
 }
 
@@ -70,25 +67,26 @@ test "a line stays apart if its header differs, or it isn't indented" {
       from("db app[1]", "\tat a"),
       from("web other[1]", "\tat a"),
       from("web app[2]", "\tat a"),
-      from("web app[1]", "\tat a", second: 3),
+      from("web app[1]", "\tat a", "Jan  6 07:14:03"),
       from("web app[1]", " one space"),
-      "<12>Jan  6 07:14:00 web app[1]: \tat a",
-      "<11>Jan  7 07:14:00 web app[1]: \tat a",
-      "<11>Jan  5 07:14:00 web app[1]: \tat a",
+      from("web app[1]", "\tat a", priority: 12),
+      from("web app[1]", "\tat a", "Jan  7 07:14:00"),
+      from("web app[1]", "\tat a", "Jan  5 07:14:00"),
     ),
   ]
 
-  expect gathered_texts(lines) == lines
+  expect gathered(lines) == lines
 }
 
 test "a line stays apart unless its timestamp is the same, or can be read and is close" {
-  (first, second) = ("<11>Jan 32 07:14:00 web app: boom", "<11>Jan 32 07:14:00 web app: \tat a")
+  (first, second) =
+    (from("web app", "boom", "Jan 32 07:14:00"), from("web app", "\tat a", "Jan 32 07:14:00"))
   expect gathered([first, second]).size == 1
-  expect gathered([first, "<11>Jan 32 07:14:01 web app: \tat a"]).size == 2
-  expect gathered(["<11>app: boom", "<11>Jan  6 07:14:00 app: \tat a"]).size == 2
-  expect gathered(["<11>Jan  6 07:14:00 app: boom", "<11>app: \tat a"]).size == 2
-  expect gathered_texts([from("app", "boom", second: 2), from("app", "\tat a")]).size == 1
-  expect gathered_texts([from("app", "boom", second: 3), from("app", "\tat a")]).size == 2
+  expect gathered([first, from("web app", "\tat a", "Jan 32 07:14:01")]).size == 2
+  expect gathered(["<11>app: boom", from("app", "\tat a")]).size == 2
+  expect gathered([from("app", "boom"), "<11>app: \tat a"]).size == 2
+  expect gathered([from("app", "boom", "Jan  6 07:14:02"), from("app", "\tat a")]).size == 1
+  expect gathered([from("app", "boom", "Jan  6 07:14:03"), from("app", "\tat a")]).size == 2
 }
 
 test "RFC 5424 lines are attached only if no field would be lost" {
@@ -101,16 +99,16 @@ test "RFC 5424 lines are attached only if no field would be lost" {
 
 test "a Python traceback keeps its last line, and no more" {
   trace = ["Traceback (most recent call last):", "  File \"a.py\"", "    f()", "KeyError: 1"]
-  expect gathered_texts((trace[..] + ["next"]).map(text => from("web py", text)))
+  expect gathered((trace[..] + ["next"]).map(text => from("web py", text)))
     == [from("web py", trace.join("\n")), from("web py", "next")]
 
   whole = [from("web py", trace.join("\n")), from("web py", "next")]
-  expect gathered_texts(whole) == whole
+  expect gathered(whole) == whole
 }
 
 test "a traceback may begin on a later line, and that may end with a newline" {
   trace = ["failed\n", "  Traceback (most recent call last):\n", "    f()\n", "KeyError: 1\n"]
-  expect gathered_texts(trace.map(text => from("web py", text))) == [from("web py", trace.join(""))]
+  expect gathered(trace.map(text => from("web py", text))) == [from("web py", trace.join(""))]
 }
 
 test "an owner waits for 999 other messages, and not for 1,000" {
@@ -119,7 +117,7 @@ test "an owner waits for 999 other messages, and not for 1,000" {
     + List.filled(others, from("db app", "busy"))
     + [from("web app", "\tat a"), from("db app", "\tat b")]
 
-  messages = gathered_texts(lines)
+  messages = gathered(lines)
   expect messages[0] == from("web app", if others == 999 { "boom\n\tat a" } else { "boom" })
   expect messages.size == if others == 999 { 1000 } else { 1002 }
   expect messages[others] == from("db app", "busy\n\tat b")
@@ -160,7 +158,7 @@ test "matches a model that knows who sent each line" (sent: [Sent]) {
     current = owner else (model.size - 1)
   }
 
-  expect gathered_texts(lines) == model.map(((_, message)) => message)
+  expect gathered(lines) == model.map(((_, message)) => message)
 }
 
 test "the proof's stream is gathered as any other, and a lone message stays apart" {
@@ -173,8 +171,11 @@ test "the proof's stream is gathered as any other, and a lone message stays apar
 
 test "a trace stays whole at the end of the year, and of an ordinary February" {
   (last, first) = each(("Dec 31", "Jan  1"), ("Feb 28", "Mar  1"))
-  lines = ["<11>{last} 23:59:59 web app: boom", "<11>{first} 00:00:00 web app: \tat a"]
-  expect gathered_texts(lines) == ["{lines[0]}\n\tat a"]
+  lines = [
+    from("web app", "boom", "{last} 23:59:59"),
+    from("web app", "\tat a", "{first} 00:00:00"),
+  ]
+  expect gathered(lines) == ["{lines[0]}\n\tat a"]
 }
 
 const month_names = "JanFebMarAprMayJunJulAugSepOctNovDec"
@@ -194,7 +195,7 @@ test "across any midnight, a line is attached just if it's within two seconds" {
       (bsd_timestamp(first), bsd_timestamp(first + pause)),
       (time.format(first), time.format(first + pause)),
     ] {
-      found = gathered(["<11>{one} web app: boom", "<11>{other} web app: \tat a"])
+      found = gathered([from("web app", "boom", one), from("web app", "\tat a", other)])
       expect (found.size == 1) == (-2s <= pause <= 2s)
     }
   }
@@ -212,7 +213,7 @@ test "a message isn't swallowed by a Python traceback that's already over" {
 
   in_two_writes = ["Traceback (most recent call last):", "  File \"a.py\"\n    f()\nKeyError: 1"]
   trace = each(group.list(), in_two_writes.list())
-  expect gathered_texts((trace + ["user 7 logged in"]).map(text => from("web py", text)))
+  expect gathered((trace + ["user 7 logged in"]).map(text => from("web py", text)))
     == [from("web py", trace.join("\n")), from("web py", "user 7 logged in")]
 }
 
@@ -254,7 +255,7 @@ test "a traceback keeps all of its lines and no others, however they're shared b
 
   prefix = each(from("web py", ""), "")
   next = "{prefix}{padding}user 7 logged in"
-  expect gathered_texts(writes.map(text => prefix + text) + [next])
+  expect gathered(writes.map(text => prefix + text) + [next])
     == [prefix + writes.join(if ending.is_empty() { "\n" } else { "" }), next]
 }
 
@@ -275,16 +276,19 @@ test "a line is attached just if it's within two seconds, however the times are 
   pause = each(-1, 1) * each(0, 1_999_999, 2_000_000, 2_000_001, 2_100_000)
   for one in spellings(first) {
     for other in spellings(first + pause) {
-      lines = ["<11>{one} web app: boom", "<11>{other} web app: \tat a"].list()
+      lines = [from("web app", "boom", one), from("web app", "\tat a", other)].list()
       whole = ["{lines[0]}\n\tat a"].list()
-      expect gathered_texts(lines) == if pause.abs() <= 2_000_000 { whole } else { lines }
+      expect gathered(lines) == if pause.abs() <= 2_000_000 { whole } else { lines }
     }
   }
 }
 
 test "a day's padding makes no difference, even in a timestamp that names no real time" {
   (one, other) = (each("6", " 6", "06"), each("6", " 6", "06", "7"))
-  found = gathered(["<11>Jan {one} 24:00:00 app: boom", "<11>Jan {other} 24:00:00 app: \tat a"])
+  found = gathered([
+    from("app", "boom", "Jan {one} 24:00:00"),
+    from("app", "\tat a", "Jan {other} 24:00:00"),
+  ])
   expect found.size == if other == "7" { 2 } else { 1 }
 }
 
@@ -294,7 +298,7 @@ test "a line that names its time, host and app begins a message, whatever comes 
   line = "{stamp} {each("web", "fe80::1")} {tagged}"
   prefix = each(from("web app", ""), "Jan  6 07:14:00 web app: ", "")
   before = each(["{prefix}boom"].list(), ["{prefix}{heading}", "  File a"].list())
-  expect gathered_texts(before + [line]) == [before.join("\n"), line]
+  expect gathered(before + [line]) == [before.join("\n"), line]
 }
 
 test "a line that lacks its time, its host or its app is still a continuation" {
@@ -348,23 +352,23 @@ test "matches a model of which message gets a line with no header" (kinds: [Kind
 test "a line that a starts rule decides begins a message, which gets the lines after it" {
   text = each("\tat a", "  a", "#011a", "Caused by: a", "KeyError: a")
   lines = [heading, "  File b", text, "\tat c"].map(line => from("web py", line))
-  expect gathered_texts(lines, `* * starts "*a"`)
+  expect gathered(lines, `* * starts "*a"`)
     == [from("web py", "{heading}\n  File b"), from("web py", "{text}\n\tat c")]
 }
 
 test "a line that a continues rule decides still needs the same header, and a short pause" {
   (first, file) = (from("web app[1]", "boom"), `* * continues "*"`)
-  expect gathered_texts([first, from("web app[1]", "a", second: 2)], file) == ["{first}\na"]
+  expect gathered([first, from("web app[1]", "a", "Jan  6 07:14:02")], file) == ["{first}\na"]
 
   other = each(
     from("db app[1]", "a"),
     from("web other[1]", "a"),
     from("web app[2]", "a"),
-    from("web app[1]", "a", second: 3),
-    "<12>Jan  6 07:14:00 web app[1]: a",
+    from("web app[1]", "a", "Jan  6 07:14:03"),
+    from("web app[1]", "a", priority: 12),
   )
 
-  expect gathered_texts([first, other], file) == [first, other]
+  expect gathered([first, other], file) == [first, other]
 }
 
 test "a pause rule replaces the two seconds, whichever way the clock moves and across midnight" {
@@ -374,9 +378,9 @@ test "a pause rule replaces the two seconds, whichever way the clock moves and a
   pause = 1s * (each(-1, 1) * (allowed + extra))
   moments = [midnight - pause / 2, midnight + pause / 2]
   stamps = each(moments.map(bsd_timestamp), moments.map(moment => time.format(moment)))
-  lines = ["<11>{stamps[0]} web app: boom", "<11>{stamps[1]} web app: {each("\tat a", "b")}"]
+  lines = [from("web app", "boom", stamps[0]), from("web app", each("\tat a", "b"), stamps[1])]
   file = "db * pause 9\nweb app pause {allowed}\n* * pause 7\n* * continues \"b\""
-  expect gathered_texts(lines, file).size == 1 + extra
+  expect gathered(lines, file).size == 1 + extra
 }
 
 table Ruling      | source: Str {

@@ -79,7 +79,12 @@ pub fn restore(line: [u8]) -> List<u8> {
   claim result == restored(line)
 
   parts = Parts.around_delimiter(line) else return escapes.decode(line)
-  concat([parts.names, escapes.decode(parts.details), escapes.decode(parts.text)])
+  var message = List<u8>()
+  message.reserve(line.size)
+  message.extend(parts.names)
+  message.extend(escapes.decode(parts.details))
+  message.extend(escapes.decode(parts.text))
+  message
 }
 
 // The spec of `restore`.

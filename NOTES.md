@@ -37,16 +37,16 @@
   until it ends or 64 KiB have arrived, since it may start inside a frame.
 - In a newline stream, CR LF ends a line as LF does, and the last line needs neither. Lines are joined
   with LF. A CR is also dropped before NULs that end a line.
-- While a stream's framing is judged, only an LF ends a line, and no mark but its first is skipped.
-- A newline that's inside a count is kept, even at the message's end. Line endings between frames are
+- While a stream's framing is judged, only an LF ends a line, and no byte-order mark but its first is
   skipped.
+- A newline at a counted message's end is kept. Line endings between frames are skipped.
 - Before a stream's first header, each line is a message of its own, with no header added, unless it's
   empty or looks like part of a trace. Empty lines at the very start are dropped.
 - A line with no priority may give its time in RFC 3339, as a BSD header may. A host of `-` is no host.
 - Two BSD timestamps are within the pause if they could be in some year, so March 1 always follows
   February 28. Two lines that both lack a timestamp count as close.
 - A pause is measured from the message's latest line that had a header, forward or back. Fractions of a
-  second count, so `pause 0` only joins lines with the very same time.
+  second count.
 - A Python traceback ends with the first line after its frames that's no further in than its heading.
   So one that has lost its last line takes the sender's next, unless a `starts` rule decides that.
 - A line whose header names neither a host nor an app is never attached to another message.
@@ -58,10 +58,9 @@
 - If what's repeated would leave a piece less than an eighth of its space, or holds `[piece `, only the
   priority is repeated, and the rest of the header is divided with the text.
 - A message that already looks like a piece is wrapped in another, so it comes back as it was. A
-  stream that's normalized twice has to be rejoined twice. No line is attached to a counted piece,
-  or across one.
-- `rejoin` reads only counted streams, and attaches no lines. It writes a message when its last piece
-  arrives, and leftover pieces at the end.
+  stream that's normalized twice has to be rejoined twice.
+- `rejoin` attaches no lines. It writes a message when its last piece arrives, and leftover pieces at
+  the end.
 - Newlines are escaped in the whole of a message, even in its header or in a piece from an earlier run.
   A stream that's escaped twice has to be restored twice. But in a message that gets ` #text:`, the header
   is left as it is up to its app, and in a BSD one up to its text.

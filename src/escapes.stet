@@ -41,6 +41,7 @@ pub fn decode(coded: [u8]) -> List<u8> {
   claim result == decoded(coded)
 
   var text = List<u8>(), rest = coded
+  text.reserve(coded.size)
   while rest.find('#') is some(at) {
     invariant text + decoded(rest) == decoded(coded)
 
